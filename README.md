@@ -1,0 +1,3 @@
+# The Kite Catching Tree
+
+Prune one tree over sixty years to snag passing kites.

@@ -1,0 +1,51 @@
+// The hilltop, seen from the side as a grid of characters. The town lies to the west, on the left.
+
+pub const half_width = 36
+pub const sky_height = 22
+
+// The foot of the tree is at x = 0, and the grass is at y = 0.
+pub data Cell { x: Int, y: Int }
+
+pub fn Cell.is_in_sky(self) -> Bool { -half_width <= @x <= half_width and 1 <= @y <= sky_height }
+
+// The ways that a branch can point, in clockwise order, and how far one step takes it. A character
+// is twice as tall as it's wide, so the flatter headings cover two columns with each step.
+pub table Heading | across: Int | rise: Int {
+  drooping_left   | -2          | -1
+  level_left      | -2          | 0
+  slanting_left   | -2          | 1
+  steep_left      | -1          | 1
+  upright         | 0           | 1
+  steep_right     | 1           | 1
+  slanting_right  | 2           | 1
+  level_right     | 2           | 0
+  drooping_right  | 2           | -1
+}
+
+pub fn Cell.moved(self, heading: Heading, steps: Int) -> Cell {
+  Cell { x: @x + steps * heading.across, y: @y + steps * heading.rise }
+}
+
+// Returns the cells of a straight piece of wood, from its foot outward, without the foot itself.
+pub fn line(foot: Cell, heading: Heading, steps: Int) -> List<Cell> {
+  var cells = List<Cell>()
+  for step in 1..=steps {
+    end = foot.moved(heading, step)
+    if heading.across.abs() == 2 { cells.push(Cell { ..end, x: end.x - heading.across.sign() }) }
+    cells.push(end)
+  }
+
+  cells
+}
+
+test "a line has no gaps, whichever way it points" {
+  foot = Cell { x: 0, y: 5 }
+  var previous = foot
+  heading = each(Heading.all)
+  for cell in line(foot, heading, 3) {
+    expect max((cell.x - previous.x).abs(), (cell.y - previous.y).abs()) == 1
+    previous = cell
+  }
+
+  expect previous == foot.moved(heading, 3)
+}

@@ -1,0 +1,79 @@
+// The tree itself. Only this module can change one, so the rules about its shape are all here.
+import ./grid { Cell, Heading }
+
+// The number that the player knows a branch by.
+pub type Number = Int
+
+pub const trunk: Number = 1
+const trunk_foot = Cell { x: 0, y: 1 }
+
+// Wood is a twig, with leaves and a rough enough bark to snag a kite, for this many years.
+pub const twig_years = 4
+
+// A place on a branch, counted in steps from its foot.
+pub data Joint { branch: Number, step: Int }
+
+// A straight piece of wood that grew in one summer. Its position isn't stored, but follows from the
+// wood that it grows on.
+pub data Branch {
+  base: Joint?,  // Only the trunk has none.
+  heading: Heading,
+  length: Int,  // in steps
+  born: Int,    // the tree's age when it grew
+}
+
+pub data Bud { joint: Joint, is_awake: Bool = false }
+
+pub type Tree {
+  pub readonly branches: Map<Number, Branch>,
+  pub readonly buds: List<Bud>,
+  pub readonly age: Int,  // in summers
+}
+
+// A trunk with two side shoots, and a bud at every joint.
+pub fn Tree.sapling() -> Tree {
+  fork = Joint { branch: trunk, step: 3 }
+  branches = Map.of_pairs([
+    (trunk, Branch { base: none, heading: :upright, length: 3, born: 0 }),
+    (2, Branch { base: fork, heading: :steep_left, length: 2, born: 1 }),
+    (3, Branch { base: fork, heading: :steep_right, length: 3, born: 1 }),
+  ])
+
+  var buds = List<Bud>()
+  for number, branch in branches { buds.append(buds_along(number, branch.length)) }
+  Tree { branches, buds, age: 1 }
+}
+
+fn buds_along(branch: Number, length: Int) -> List<Bud> {
+  List.filled_by(length, at => Bud { joint: Joint { branch, step: at + 1 } })
+}
+
+pub fn Tree.age_of(self, branch: Branch) -> Int { @age - branch.born }
+
+pub fn Tree.is_twig(self, branch: Branch) -> Bool { @age_of(branch) < twig_years }
+
+// Returns the joint, and then each one that carries it, down to the trunk.
+pub fn Tree.way_down(self, from: Joint) -> List<Joint> {
+  var joints: List<Joint> = [from], joint = from
+  while @branches[joint.branch].base is some(base) {
+    joints.push(base)
+    joint = base
+  }
+
+  joints
+}
+
+pub fn Tree.cell_at(self, joint: Joint) -> Cell {
+  var cell = trunk_foot
+  for below in @way_down(joint) {
+    cell = cell.moved(@branches[below.branch].heading, below.step)
+  }
+
+  cell
+}
+
+// Returns the cells that a branch fills, from its foot outward.
+pub fn Tree.cells_of(self, number: Number) -> List<Cell> {
+  branch = @branches[number]
+  grid.line(@cell_at(Joint { branch: number, step: 0 }), branch.heading, branch.length)
+}
