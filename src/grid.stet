@@ -22,6 +22,9 @@ pub table Heading | across: Int | rise: Int {
   drooping_right  | 2           | -1
 }
 
+// Turns clockwise, or the other way if `notches` is negative.
+pub fn Heading.turned(self, notches: Int) -> Heading? { Heading.all.get(Int(self) + notches) }
+
 pub fn Cell.moved(self, heading: Heading, steps: Int) -> Cell {
   Cell { x: @x + steps * heading.across, y: @y + steps * heading.rise }
 }

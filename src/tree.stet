@@ -53,7 +53,7 @@ pub fn Tree.age_of(self, branch: Branch) -> Int { @age - branch.born }
 pub fn Tree.is_twig(self, branch: Branch) -> Bool { @age_of(branch) < twig_years }
 
 // Returns the joint, and then each one that carries it, down to the trunk.
-pub fn Tree.way_down(self, from: Joint) -> List<Joint> {
+fn Tree.way_down(self, from: Joint) -> List<Joint> {
   var joints: List<Joint> = [from], joint = from
   while @branches[joint.branch].base is some(base) {
     joints.push(base)
@@ -61,6 +61,13 @@ pub fn Tree.way_down(self, from: Joint) -> List<Joint> {
   }
 
   joints
+}
+
+// Returns the joint, and then every joint between it and the ground.
+pub fn Tree.joints_below(self, from: Joint) -> List<Joint> {
+  @way_down(from).flat_map(top => {
+    List.filled_by(top.step, down => Joint { ..top, step: top.step - down })
+  })
 }
 
 pub fn Tree.cell_at(self, joint: Joint) -> Cell {
@@ -76,4 +83,44 @@ pub fn Tree.cell_at(self, joint: Joint) -> Cell {
 pub fn Tree.cells_of(self, number: Number) -> List<Cell> {
   branch = @branches[number]
   grid.line(@cell_at(Joint { branch: number, step: 0 }), branch.heading, branch.length)
+}
+
+// Says whether nothing grows from the branch.
+pub fn Tree.is_end(self, number: Number) -> Bool {
+  not @branches.any((_, branch) => branch.base is some(base) and base.branch == number)
+}
+
+// All of the tree's wood, in steps.
+pub fn Tree.wood(self) -> Int { @branches.values().sum(branch => branch.length) }
+
+pub data Shoot { from: Joint, heading: Heading, length: Int }
+
+// Ends a summer: the shoots grow, the tree ages, and the buds that didn't sprout fall asleep.
+pub fn Tree.grow(edit self, shoots: [Shoot]) {
+  @age += 1
+  for edit bud in @buds { bud.is_awake = false }
+  for shoot in shoots { @sprout(shoot) }
+}
+
+fn Tree.sprout(edit self, shoot: Shoot) {
+  // A shoot uses up its bud, but the lowest bud of a branch always leaves a spare. So however old
+  // the wood is, a cut has a bud below it to wake.
+  if shoot.from.step > 1 { @buds.retain(bud => bud.joint != shoot.from) }
+
+  number = @unused_number()
+  @branches[number] = Branch {
+    base: shoot.from,
+    heading: shoot.heading,
+    length: shoot.length,
+    born: @age,
+  }
+
+  @buds.append(buds_along(number, shoot.length))
+}
+
+// Numbers are used again, so that they stay short enough to fit in the picture.
+fn Tree.unused_number(self) -> Number {
+  var number = trunk + 1
+  while @branches.has(number) { number += 1 }
+  number
 }

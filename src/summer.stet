@@ -1,0 +1,172 @@
+// Shares a summer's sugar among the buds, by their light and by the tips that hold them back.
+import random { Rng }
+import ./grid { Cell, Heading }
+import ./light { Canopy }
+import ./tree { Bud, Joint, Shoot, Tree }
+
+pub const sugar_per_step = 10
+const shortest_shoot = 2
+const longest_shoot = 4
+
+// The tree opens one bud for each this much sugar, so that shoots don't all come out stunted.
+const sugar_per_bud = 28
+
+// Shoots stay clear of the grass.
+const lowest_shoot = 3
+
+// The end of a twig that nothing has grown from yet.
+fn is_growing_tip(tree: Tree, joint: Joint) -> Bool {
+  branch = tree.branches[joint.branch]
+  joint.step == branch.length and tree.is_twig(branch) and tree.is_end(joint.branch)
+}
+
+// How strongly a tip holds back the buds below it. Tying a twig down weakens it.
+table dominance(heading: Heading) -> Int {
+  :upright                          => 120
+  :steep_left or :steep_right       => 90
+  :slanting_left or :slanting_right => 60
+  :level_left or :level_right       => 30
+  :drooping_left or :drooping_right => 10
+}
+
+// Each growing tip suppresses the joints on its way down to the roots, the nearest ones most.
+fn suppression(tree: Tree) -> Map<Joint, Int> {
+  var held = Map<Joint, Int>()
+  for number, branch in tree.branches {
+    tip = Joint { branch: number, step: branch.length }
+    if not is_growing_tip(tree, tip) { continue }
+    for distance, joint in tree.joints_below(tip) {
+      if distance > 0 {
+        held.get_or_insert(joint, 0) += dominance(branch.heading) / (distance + 1)
+      }
+    }
+  }
+
+  held
+}
+
+// How hard a bud pulls on the sugar. One whose vigor isn't above zero stays shut.
+fn vigor(tree: Tree, bud: Bud, sunlight: Int, held_back: Int) -> Int {
+  // Young roots can't lift sap far, which is what makes a tall tree take decades.
+  too_far = max(tree.joints_below(bud.joint).size - (6 + tree.age / 4), 0)
+  pull = sunlight - 25 * too_far
+  if bud.is_awake { return pull + light.full_light }
+  if is_growing_tip(tree, bud.joint) { return pull }
+
+  // The longer that a bud has slept, the less it takes to keep it asleep.
+  pull - held_back - 10 - 6 * tree.age_of(tree.branches[bud.joint.branch])
+}
+
+data Contender { joint: Joint, vigor: Int }
+
+// Returns the buds that would open if there were sugar and room for all, the strongest first.
+fn contenders(tree: Tree, canopy: Canopy) -> List<Contender> {
+  held = suppression(tree)
+  tree.buds
+    .map(bud => {
+      sunlight = canopy.light_at(tree.cell_at(bud.joint))
+      Contender { joint: bud.joint, vigor: vigor(tree, bud, sunlight, held.get(bud.joint) else 0) }
+    })
+    .filter(contender => contender.vigor > 0)
+    .sorted_by(contender => -contender.vigor)
+}
+
+// Returns how many steps a shoot could take before it left the picture or ran into other wood.
+fn room(taken: Set<Cell>, foot: Cell, heading: Heading) -> Int {
+  for step in 1..=longest_shoot {
+    for cell in grid.line(foot.moved(heading, step - 1), heading, 1) {
+      if not cell.is_in_sky() or cell.y < lowest_shoot or taken.has(cell) { return step - 1 }
+
+      // Past its first step, a shoot also keeps a gap, so that the silhouette stays readable.
+      if step > 1 and [-1, 1].any(side => taken.has(Cell { ..cell, x: cell.x + side })) {
+        return step - 1
+      }
+    }
+  }
+
+  longest_shoot
+}
+
+// A shoot leaves its branch at a small angle, toward open air and light. It never points down.
+fn choose_heading(
+  parent: Heading,
+  foot: Cell,
+  taken: Set<Cell>,
+  canopy: Canopy,
+  edit rng: Rng,
+) -> Heading? {
+  var best: Heading? = none, best_appeal = 0
+  for notches in -2..=2 {
+    heading = parent.turned(notches) else continue
+    steps = room(taken, foot, heading)
+    if heading.rise < 0 or steps < shortest_shoot { continue }
+    appeal = canopy.light_at(foot.moved(heading, shortest_shoot))
+      + 10 * steps
+      + 10 * heading.rise
+      - 5 * notches.abs()
+      + rng.below(50)
+    if best is none or appeal > best_appeal {
+      best = heading
+      best_appeal = appeal
+    }
+  }
+
+  best
+}
+
+// A bud that will open, with the most that its shoot has room for.
+data Opening { joint: Joint, heading: Heading, vigor: Int, room: Int }
+
+// Opens up to `wanted` buds, the strongest first, passing over any that are hemmed in.
+fn open_buds(tree: Tree, wanted: Size, edit rng: Rng) -> List<Opening> {
+  canopy = Canopy(tree)
+  var taken = Set.of(tree.branches.keys().flat_map(number => tree.cells_of(number)))
+  var openings = List<Opening>()
+  for bud in contenders(tree, canopy) {
+    if openings.size == wanted { break }
+    foot = tree.cell_at(bud.joint)
+    parent = tree.branches[bud.joint.branch].heading
+    heading = choose_heading(parent, foot, taken, canopy, edit rng) else continue
+    steps = room(taken, foot, heading)
+    taken.extend(grid.line(foot, heading, steps))
+    openings.push(Opening { joint: bud.joint, heading, vigor: bud.vigor, room: steps })
+  }
+
+  openings
+}
+
+// Gives each opening the shortest shoot, and then deals out the other steps one at a time, each to
+// the shoot with the most vigor for its length.
+fn share_out(openings: [Opening], steps: Int) -> List<Shoot> {
+  var shoots = openings.map(opening => {
+    Shoot { from: opening.joint, heading: opening.heading, length: shortest_shoot }
+  })
+
+  var left = steps - shortest_shoot * openings.size
+  while left > 0 {
+    var hungriest: Int? = none, most = -1
+    for at, opening in openings {
+      hunger = opening.vigor / shoots[at].length
+      if shoots[at].length < opening.room and hunger > most {
+        hungriest = at
+        most = hunger
+      }
+    }
+
+    fed = hungriest else break
+    shoots[fed].length += 1
+    left -= 1
+  }
+
+  shoots
+}
+
+pub data Growth { sugar: Size, shoots: List<Shoot> }
+
+pub fn pass(edit tree: Tree, edit rng: Rng) -> Growth {
+  sugar = light.spare_sugar(tree)
+  openings = open_buds(tree, sugar / sugar_per_bud, edit rng)
+  shoots = share_out(openings, sugar / sugar_per_step)
+  tree.grow(shoots)
+  Growth { sugar, shoots }
+}

@@ -1,0 +1,46 @@
+import random
+
+fn vigor_at(tree: Tree, joint: Joint) -> Int? {
+  contenders(tree, Canopy(tree)).first_where(bud => bud.joint == joint)?.vigor
+}
+
+test "a growing tip holds back the buds below it, the nearest ones most" {
+  held = suppression(Tree.sapling())
+  expect held.get(Joint { branch: 3, step: 3 }) is none
+  expect held[Joint { branch: 3, step: 2 }] == 45
+  expect held[Joint { branch: 3, step: 1 }] == 30
+  expect held[Joint { branch: 1, step: 3 }] == 22 + 30  // by both tips
+}
+
+test "tips are stronger than side buds, and a shaded, suppressed bud stays shut" {
+  sapling = Tree.sapling()
+  expect vigor_at(sapling, Joint { branch: 3, step: 3 }) == 100
+  expect vigor_at(sapling, Joint { branch: 3, step: 2 }) == 88 - 45 - 10
+  expect vigor_at(sapling, Joint { branch: 1, step: 3 }) is none
+}
+
+test "the more vigorous bud gets the longer shoot, as far as it has room" {
+  joint = Joint { branch: 1, step: 1 }
+  strong = Opening { joint, heading: :upright, vigor: 100, room: 4 }
+  weak = Opening { ..strong, vigor: 30 }
+  expect share_out([weak, strong], 6).map(shoot => shoot.length) == [2, 4]
+  expect share_out([weak, Opening { ..strong, room: 3 }], 6).map(shoot => shoot.length) == [3, 3]
+  expect share_out([weak, strong], 99).map(shoot => shoot.length) == [4, 4]
+}
+
+test "for sixty years, shoots come from buds, are paid for and have the sky to themselves" {
+  var tree = Tree.sapling(), rng = random.new(each(0..10))
+  for _ in 0..60 {
+    before = copy tree
+    growth = pass(edit tree, edit rng)
+    expect (tree.wood() - before.wood()) * 10 <= growth.sugar
+    for number, branch in tree.branches {
+      if before.branches.has(number) { continue }
+      expect before.buds.any(bud => branch.base == bud.joint)
+    }
+  }
+
+  cells = tree.branches.keys().flat_map(number => tree.cells_of(number))
+  expect cells.all(cell => cell.is_in_sky()) and Set.of(cells).size == cells.size
+  expect tree.branches.size > 20
+}
