@@ -1,4 +1,5 @@
 import random
+import ./samples { wild_tree }
 
 fn vigor_at(tree: Tree, joint: Joint) -> Int? {
   contenders(tree, Canopy(tree)).first_where(bud => bud.joint == joint)?.vigor
@@ -43,4 +44,17 @@ test "for sixty years, shoots come from buds, are paid for and have the sky to t
   cells = tree.branches.keys().flat_map(number => tree.cells_of(number))
   expect cells.all(cell => cell.is_in_sky()) and Set.of(cells).size == cells.size
   expect tree.branches.size > 20
+}
+
+test "a cut brings a tree that has stopped growing back into growth" {
+  var tree = wild_tree(each(0..10), 60), rng = random.new(0)
+  expect pass(edit tree, edit rng).shoots.is_empty()
+  woken = tree.cut(3).woken
+  expect pass(edit tree, edit rng).shoots.any(shoot => woken.has(shoot.from))
+}
+
+test "a stump sprouts again, at any age" {
+  var tree = wild_tree(0, each(0, 10, 59)), rng = random.new(0)
+  while tree.branches.keys().last() is some(number) and number != 1 { _ = tree.cut(number) }
+  expect not pass(edit tree, edit rng).shoots.is_empty()
 }

@@ -10,6 +10,8 @@ const trunk_foot = Cell { x: 0, y: 1 }
 // Wood is a twig, with leaves and a rough enough bark to snag a kite, for this many years.
 pub const twig_years = 4
 
+const buds_woken_by_a_cut = 2
+
 // A place on a branch, counted in steps from its foot.
 pub data Joint { branch: Number, step: Int }
 
@@ -123,4 +125,45 @@ fn Tree.unused_number(self) -> Number {
   var number = trunk + 1
   while @branches.has(number) { number += 1 }
   number
+}
+
+// Returns the branch and everything that grows from it.
+pub fn Tree.limb(self, number: Number) -> List<Number> {
+  @branches.keys().filter(other => {
+    @way_down(Joint { branch: other, step: 0 }).any(joint => joint.branch == number)
+  })
+}
+
+pub type Refusal = no_such_branch | is_trunk
+
+// Returns the joint that a branch grows from, if it's one that the player may work on.
+fn Tree.base_of(self, number: Number) -> Joint {
+  branch = @branches.get(number) else fail Refusal.no_such_branch
+  branch.base else fail Refusal.is_trunk
+}
+
+pub data Cut { removed: List<Number>, woken: List<Joint> }
+
+pub fn Tree.cut(edit self, number: Number) -> Cut {
+  wound = @base_of(number)
+  removed = @remove_limb(number)
+  Cut { removed, woken: @wake_below(wound) }
+}
+
+fn Tree.remove_limb(edit self, number: Number) -> List<Number> {
+  limb = @limb(number)
+  @branches.retain((other, _) => not limb.has(other))
+  @buds.retain(bud => not limb.has(bud.joint.branch))
+  limb
+}
+
+// Wakes the nearest sleeping buds between the wound and the ground.
+fn Tree.wake_below(edit self, wound: Joint) -> List<Joint> {
+  sleeping = @joints_below(wound).filter(joint => @buds.has(Bud { joint, is_awake: false }))
+  woken = copy sleeping.first_items(buds_woken_by_a_cut)
+  for edit bud in @buds {
+    if woken.has(bud.joint) { bud.is_awake = true }
+  }
+
+  woken
 }

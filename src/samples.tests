@@ -1,0 +1,31 @@
+// Trees for the other modules' tests.
+import random
+import ./summer
+import ./tree { Joint, Shoot, Tree }
+
+pub fn at(branch: Int, step: Int) -> Joint { Joint { branch, step } }
+
+// The sapling two years on:
+//
+//           6 4
+//           64
+//           4
+//          3
+//     2   35555
+//      2 3
+//       1
+pub fn young_tree() -> Tree {
+  var tree = Tree.sapling()
+  tree.grow([
+    Shoot { from: at(3, 3), heading: :steep_right, length: 3 },
+    Shoot { from: at(3, 2), heading: :level_right, length: 2 },
+  ])
+  tree.grow([Shoot { from: at(4, 1), heading: :upright, length: 2 }])
+  tree
+}
+
+pub fn wild_tree(seed: Int, years: Int) -> Tree {
+  var tree = Tree.sapling(), rng = random.new(seed)
+  for _ in 0..years { _ = summer.pass(edit tree, edit rng) }
+  tree
+}

@@ -1,0 +1,51 @@
+import ./samples { at, wild_tree, young_tree }
+
+test "a cut takes the branch and what grows from it, with their buds" {
+  var tree = young_tree()
+  expect tree.cut(4).removed == [4, 6]
+  expect tree.branches.keys() == [1, 2, 3, 5]
+  expect tree.buds.all(bud => tree.branches.has(bud.joint.branch))
+}
+
+test "a cut wakes the two nearest sleeping buds below it, and the next cut the two after those" {
+  var tree = young_tree()
+  expect tree.cut(4).woken == [at(3, 1), at(1, 3)]  // 4 and 5 used up the buds above these.
+  expect tree.cut(5).woken == [at(1, 2), at(1, 1)]
+  expect tree.buds.count(bud => bud.is_awake) == 4
+}
+
+test "the trunk and a branch that isn't there can't be cut" {
+  var tree = young_tree()
+  expect tree.cut(1) fails :is_trunk
+  expect tree.cut(each(0, -1, 7)) fails :no_such_branch
+  expect tree == young_tree()
+}
+
+test "a cut branch's number is used again" {
+  var tree = young_tree()
+  _ = tree.cut(2)
+  tree.grow([Shoot { from: at(1, 2), heading: :steep_left, length: 2 }])
+  expect tree.branches[2].base == at(1, 2)
+}
+
+// A slow model, which works upward from the cut where the code works downward from each branch.
+fn family(tree: Tree, number: Number) -> Set<Number> {
+  var members = Set.of([number])
+  for child, branch in tree.branches {
+    if branch.base?.branch == number { members.add_all(family(tree, child)) }
+  }
+
+  members
+}
+
+test "any cut on a grown tree takes one family, wakes a bud and moves nothing" {
+  before = wild_tree(each(0..4), each(5, 20, 60))
+  for number, _ in before.branches {
+    if number == trunk { continue }
+    var after = copy before
+    expect not after.cut(number).woken.is_empty()
+    expect Set.of(after.branches.keys())
+      == Set.of(before.branches.keys()).difference(family(before, number))
+    expect after.branches.all((other, _) => after.cells_of(other) == before.cells_of(other))
+  }
+}
