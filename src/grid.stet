@@ -25,6 +25,21 @@ pub table Heading | across: Int | rise: Int {
 // Turns clockwise, or the other way if `notches` is negative.
 pub fn Heading.turned(self, notches: Int) -> Heading? { Heading.all.get(Int(self) + notches) }
 
+pub type Pull = left | right | up | down
+
+// Returns the heading one notch toward the pull, or none if a rope can't bend it that way.
+pub fn Heading.pulled(self, pull: Pull) -> Heading? {
+  outward = @across.sign()
+  notches = match pull {
+    :left => -1
+    :right => 1
+    :up => -outward
+    :down => outward
+  }
+
+  if notches == 0 { none } else { @turned(notches) }
+}
+
 pub fn Cell.moved(self, heading: Heading, steps: Int) -> Cell {
   Cell { x: @x + steps * heading.across, y: @y + steps * heading.rise }
 }
@@ -51,4 +66,13 @@ test "a line has no gaps, whichever way it points" {
   }
 
   expect previous == foot.moved(heading, 3)
+}
+
+test "up and down mean the same on both sides, and nothing to an upright branch" {
+  expect Heading.steep_left.pulled(:down) == :slanting_left
+  expect Heading.steep_right.pulled(:down) == :slanting_right
+  expect Heading.steep_left.pulled(:up) == :upright and Heading.steep_right.pulled(:up) == :upright
+  expect Heading.upright.pulled(:left) == :steep_left
+  expect Heading.upright.pulled(each(:up, :down)) is none
+  expect Heading.drooping_right.pulled(each(:right, :down)) is none
 }

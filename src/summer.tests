@@ -58,3 +58,9 @@ test "a stump sprouts again, at any age" {
   while tree.branches.keys().last() is some(number) and number != 1 { _ = tree.cut(number) }
   expect not pass(edit tree, edit rng).shoots.is_empty()
 }
+
+test "tying a tip down loosens its hold on the buds below" {
+  var tree = Tree.sapling()
+  tree.tie(3, :down)
+  expect suppression(tree)[Joint { branch: 3, step: 2 }] == 30
+}

@@ -1,5 +1,5 @@
 // The tree itself. Only this module can change one, so the rules about its shape are all here.
-import ./grid { Cell, Heading }
+import ./grid { Cell, Heading, Pull }
 
 // The number that the player knows a branch by.
 pub type Number = Int
@@ -9,6 +9,9 @@ const trunk_foot = Cell { x: 0, y: 1 }
 
 // Wood is a twig, with leaves and a rough enough bark to snag a kite, for this many years.
 pub const twig_years = 4
+
+// Wood can be bent by a tie for this many years.
+pub const supple_years = 10
 
 const buds_woken_by_a_cut = 2
 
@@ -53,6 +56,8 @@ fn buds_along(branch: Number, length: Int) -> List<Bud> {
 pub fn Tree.age_of(self, branch: Branch) -> Int { @age - branch.born }
 
 pub fn Tree.is_twig(self, branch: Branch) -> Bool { @age_of(branch) < twig_years }
+
+pub fn Tree.is_supple(self, branch: Branch) -> Bool { @age_of(branch) < supple_years }
 
 // Returns the joint, and then each one that carries it, down to the trunk.
 fn Tree.way_down(self, from: Joint) -> List<Joint> {
@@ -134,7 +139,7 @@ pub fn Tree.limb(self, number: Number) -> List<Number> {
   })
 }
 
-pub type Refusal = no_such_branch | is_trunk
+pub type Refusal = no_such_branch | is_trunk | too_stiff | wont_bend | out_of_sky
 
 // Returns the joint that a branch grows from, if it's one that the player may work on.
 fn Tree.base_of(self, number: Number) -> Joint {
@@ -166,4 +171,16 @@ fn Tree.wake_below(edit self, wound: Joint) -> List<Joint> {
   }
 
   woken
+}
+
+// Bends a branch by one notch. What grows from it is carried along, and keeps its own heading.
+pub fn Tree.tie(edit self, number: Number, pull: Pull) {
+  _ = @base_of(number)
+  if not @is_supple(@branches[number]) { fail Refusal.too_stiff }
+
+  var bent = copy self
+  bent.branches[number].heading = @branches[number].heading.pulled(pull) else fail Refusal.wont_bend
+  cells = bent.limb(number).flat_map(moved => bent.cells_of(moved))
+  if not cells.all(cell => cell.is_in_sky()) { fail Refusal.out_of_sky }
+  self = bent
 }

@@ -49,3 +49,37 @@ test "any cut on a grown tree takes one family, wakes a bud and moves nothing" {
     expect after.branches.all((other, _) => after.cells_of(other) == before.cells_of(other))
   }
 }
+
+test "a tie bends one branch, carries what grows from it, and leaves the rest" {
+  var tree = young_tree()
+  tree.tie(4, :down)
+  expect tree.branches[4].heading == :slanting_right
+  expect tree.cells_of(4).last() == Cell { x: 9, y: 10 }
+  expect tree.cells_of(6) == [Cell { x: 5, y: 9 }, Cell { x: 5, y: 10 }]
+  unmoved = each(1, 2, 3, 5)
+  expect tree.cells_of(unmoved) == young_tree().cells_of(unmoved)
+}
+
+test "a tie is refused for the trunk, a missing branch, or a way that it can't bend" {
+  var tree = young_tree()
+  expect tree.tie(1, :left) fails :is_trunk
+  expect tree.tie(9, :left) fails :no_such_branch
+  expect tree.tie(6, :up) fails :wont_bend
+  expect tree == young_tree()
+}
+
+test "wood is too stiff to tie from its tenth year" {
+  var tree = Tree.sapling()
+  for _ in 0..9 { tree.grow([]) }
+  tree.tie(2, :down)
+  tree.grow([])
+  expect tree.tie(2, :down) fails :too_stiff
+}
+
+test "a tie can't push a limb into the ground" {
+  var tree = Tree.sapling()
+  tree.grow([Shoot { from: at(1, 1), heading: :level_left, length: 2 }])
+  before = copy tree
+  expect tree.tie(4, :down) fails :out_of_sky
+  expect tree == before
+}
