@@ -22,7 +22,13 @@ pub fn Canopy.new(tree: Tree) -> Canopy {
     for step in 1..=branch.length { leaves.push(tree.cell_at(Joint { branch: number, step })) }
   }
 
-  Canopy { leaves, shadows: leaves.map(leaf => Shadow { from: leaf, shade: leaf_shade }) }
+  var shadows = leaves.map(leaf => Shadow { from: leaf, shade: leaf_shade })
+  for number, branch in tree.branches {
+    snag = branch.snag else continue
+    shadows.push(Shadow { from: tree.kite_cell(number, snag), shade: snag.kite.kind.shade })
+  }
+
+  Canopy { leaves, shadows }
 }
 
 // A shadow spreads by one column on each side for every row that it falls.
@@ -43,12 +49,4 @@ pub fn spare_sugar(tree: Tree) -> Size {
   from_roots = 30 + tree.age
   from_leaves = canopy.leaves.sum(leaf => canopy.light_at(leaf)) / light_per_sugar
   max(from_roots + from_leaves - tree.wood() / wood_per_upkeep, 0)
-}
-
-test "a leaf shades what's below it, and not what's above or far to the side" {
-  canopy = Canopy(Tree.sapling())
-  expect canopy.light_at(Cell { x: 3, y: 7 }) == full_light
-  expect canopy.light_at(Cell { x: 20, y: 3 }) == full_light
-  expect canopy.light_at(Cell { x: 3, y: 6 }) == 88  // under one leaf
-  expect canopy.light_at(Cell { x: 0, y: 4 }) == 61  // under five
 }

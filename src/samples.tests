@@ -1,5 +1,7 @@
-// Trees for the other modules' tests.
+// Trees and kites for the other modules' tests.
 import random
+import ./grid { Cell }
+import ./kites { Flight, Kind, Kite }
 import ./summer
 import ./tree { Joint, Shoot, Tree }
 
@@ -28,4 +30,10 @@ pub fn wild_tree(seed: Int, years: Int) -> Tree {
   var tree = Tree.sapling(), rng = random.new(seed)
   for _ in 0..years { _ = summer.pass(edit tree, edit rng) }
   tree
+}
+
+// A kite that crosses the whole sky from the west, at one height.
+pub fn level_flight(kind: Kind, height: Int) -> Flight {
+  path = List.filled_by(73, at => Cell { x: at - 36, y: height })
+  Flight { kite: Kite { kind, color: :red, owner: "Ada" }, path }
 }

@@ -1,5 +1,6 @@
 // The tree itself. Only this module can change one, so the rules about its shape are all here.
 import ./grid { Cell, Heading, Pull }
+import ./kites { Flight, Kite }
 
 // The number that the player knows a branch by.
 pub type Number = Int
@@ -18,6 +19,9 @@ const buds_woken_by_a_cut = 2
 // A place on a branch, counted in steps from its foot.
 pub data Joint { branch: Number, step: Int }
 
+// A kite that hangs on a branch. `at` counts the branch's cells from its foot.
+pub data Snag { kite: Kite, at: Int }
+
 // A straight piece of wood that grew in one summer. Its position isn't stored, but follows from the
 // wood that it grows on.
 pub data Branch {
@@ -25,6 +29,7 @@ pub data Branch {
   heading: Heading,
   length: Int,  // in steps
   born: Int,    // the tree's age when it grew
+  snag: Snag? = none,
 }
 
 pub data Bud { joint: Joint, is_awake: Bool = false }
@@ -147,19 +152,23 @@ fn Tree.base_of(self, number: Number) -> Joint {
   branch.base else fail Refusal.is_trunk
 }
 
-pub data Cut { removed: List<Number>, woken: List<Joint> }
+// What came down with a limb.
+pub data Fallen { branches: List<Number>, kites: List<Kite> }
+
+pub data Cut { fallen: Fallen, woken: List<Joint> }
 
 pub fn Tree.cut(edit self, number: Number) -> Cut {
   wound = @base_of(number)
-  removed = @remove_limb(number)
-  Cut { removed, woken: @wake_below(wound) }
+  fallen = @remove_limb(number)
+  Cut { fallen, woken: @wake_below(wound) }
 }
 
-fn Tree.remove_limb(edit self, number: Number) -> List<Number> {
+fn Tree.remove_limb(edit self, number: Number) -> Fallen {
   limb = @limb(number)
+  kites = limb.filter_map(other => @branches[other].snag?.kite)
   @branches.retain((other, _) => not limb.has(other))
   @buds.retain(bud => not limb.has(bud.joint.branch))
-  limb
+  Fallen { branches: limb, kites }
 }
 
 // Wakes the nearest sleeping buds between the wound and the ground.
@@ -183,4 +192,28 @@ pub fn Tree.tie(edit self, number: Number, pull: Pull) {
   cells = bent.limb(number).flat_map(moved => bent.cells_of(moved))
   if not cells.all(cell => cell.is_in_sky()) { fail Refusal.out_of_sky }
   self = bent
+}
+
+// A twig holds one kite.
+pub fn Tree.can_snag(self, branch: Branch) -> Bool { @is_twig(branch) and branch.snag is none }
+
+// Hangs the kite on the first free twig in its path, and returns that twig's number.
+pub fn Tree.fly(edit self, flight: Flight) -> Number? {
+  for cell in flight.path {
+    for number in @branches.keys() {
+      if not @can_snag(@branches[number]) { continue }
+      at = @cells_of(number).find(cell) else continue
+      @branches[number].snag = Snag { kite: flight.kite, at }
+      return number
+    }
+  }
+
+  none
+}
+
+// Returns where a branch's kite hangs. A tie can change how many cells a branch fills, so the kite
+// may have slid to the last of them.
+pub fn Tree.kite_cell(self, number: Number, snag: Snag) -> Cell {
+  cells = @cells_of(number)
+  cells[min(snag.at, cells.size - 1)]
 }

@@ -1,8 +1,8 @@
-import ./samples { at, wild_tree, young_tree }
+import ./samples { at, level_flight, wild_tree, young_tree }
 
 test "a cut takes the branch and what grows from it, with their buds" {
   var tree = young_tree()
-  expect tree.cut(4).removed == [4, 6]
+  expect tree.cut(4).fallen.branches == [4, 6]
   expect tree.branches.keys() == [1, 2, 3, 5]
   expect tree.buds.all(bud => tree.branches.has(bud.joint.branch))
 }
@@ -82,4 +82,39 @@ test "a tie can't push a limb into the ground" {
   before = copy tree
   expect tree.tie(4, :down) fails :out_of_sky
   expect tree == before
+}
+
+test "a kite hangs where its path first meets a twig" {
+  var tree = young_tree()
+  expect tree.fly(level_flight(:diamond, 9)) == 6
+  expect tree.branches[6].snag is some(snag) and tree.kite_cell(6, snag) == Cell { x: 4, y: 9 }
+}
+
+test "a kite passes a twig that's taken, and is lost if it meets no other" {
+  var tree = young_tree()
+  expect List.filled_by(3, _ => tree.fly(level_flight(:diamond, 9))) == [6, 4, none]
+}
+
+test "a kite slides past old wood, and flies over a tree that's too short" {
+  var tree = young_tree()
+  tree.grow([])
+  before = copy tree
+  expect tree.fly(level_flight(:diamond, each(3, 11))) is none
+  expect tree == before
+}
+
+test "a cut brings down the kites on the limb, and no others" {
+  var tree = young_tree()
+  _ = tree.fly(level_flight(:box, 9))
+  _ = tree.fly(level_flight(:fish, 5))
+  expect tree.cut(4).fallen.kites.map(kite => kite.kind) == [:box]
+  expect tree.branches[2].snag?.kite.kind == :fish
+}
+
+test "a kite stays on its branch through a tie" {
+  var tree = Tree.sapling()
+  tree.tie(3, :down)
+  expect tree.fly(level_flight(:box, 7)) == 3
+  tree.tie(3, :up)
+  expect tree.branches[3].snag is some(snag) and tree.kite_cell(3, snag) == Cell { x: 3, y: 7 }
 }
