@@ -163,6 +163,13 @@ pub fn Tree.cut(edit self, number: Number) -> Cut {
   Cut { fallen, woken: @wake_below(wound) }
 }
 
+// The wind takes a limb just as a cut does, but its ragged break wakes no buds.
+pub fn Tree.snap(edit self, number: Number) -> Fallen {
+  require number != trunk
+
+  @remove_limb(number)
+}
+
 fn Tree.remove_limb(edit self, number: Number) -> Fallen {
   limb = @limb(number)
   kites = limb.filter_map(other => @branches[other].snag?.kite)

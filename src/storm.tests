@@ -1,0 +1,31 @@
+import ./samples { level_flight, wild_tree, young_tree }
+
+test "a tree with no kites stands in any wind" {
+  var tree = wild_tree(1, each(0, 20, 60))
+  expect blow(edit tree, each(Wind.all)).is_empty()
+}
+
+test "a twig holds a box kite in a breeze, and snaps in a gale, waking nothing" {
+  var tree = young_tree()
+  expect tree.fly(level_flight(:box, 9)) == 6
+  expect blow(edit tree, :breeze).is_empty()
+  [broken] = blow(edit tree, :gale) else panic("expected one break")
+  expect broken.branch == 6 and broken.fallen.kites.size == 1
+  expect tree.branches.keys() == [1, 2, 3, 4, 5]  // The break took the load off 4 and 3.
+  expect tree.buds.all(bud => not bud.is_awake)
+}
+
+test "kites that each twig could hold can together bring down their limb" {
+  var tree = young_tree()
+  expect List.filled_by(2, _ => tree.fly(level_flight(:diamond, 9))) == [6, 4]
+  expect load(tree, 6) == 4 and load(tree, 4) == 8 and load(tree, 2) == 0
+  expect blow(edit tree, :gale).map(broken => broken.fallen.branches) == [[4, 6]]
+}
+
+test "a branch holds a pull that's exactly its strength" {
+  var tree = young_tree()
+  tree.grow([])
+  expect tree.fly(level_flight(:diamond, 9)) == 6
+  expect strength(tree, tree.branches[6]) == 12
+  expect blow(edit tree, :storm).is_empty()
+}
