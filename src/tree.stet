@@ -224,3 +224,5 @@ pub fn Tree.kite_cell(self, number: Number, snag: Snag) -> Cell {
   cells = @cells_of(number)
   cells[min(snag.at, cells.size - 1)]
 }
+
+pub fn Tree.kites(self) -> List<Kite> { @branches.filter_map((_, branch) => branch.snag?.kite) }

@@ -1,0 +1,106 @@
+// Sixty years on the hill: what each winter allows, how a year passes, and the score.
+import random
+import ./grid { Pull }
+import ./kites { Flight, Kite }
+import ./storm { Break, Wind }
+import ./summer { Growth }
+import ./tree { Cut, Number, Tree }
+
+pub const last_year = 60
+pub const cuts_each_winter = 3
+pub const ties_each_winter = 2
+
+pub data Catch { kite: Kite, year: Int }
+
+// Each year begins with its winter, which is when the player moves.
+pub type Game {
+  pub readonly seed: Int,
+  pub readonly year: Int = 1,
+  pub readonly tree: Tree = Tree.sapling(),
+  pub readonly cuts_left: Int = cuts_each_winter,
+  pub readonly ties_left: Int = ties_each_winter,
+  pub readonly collection: List<Catch> = [],  // every kite ever caught, even if it's since fallen
+  pub readonly festival_points: Int = 0,
+}
+
+pub fn Game.new(seed: Int) -> Game { Game { seed } }
+
+pub fn Game.is_over(self) -> Bool { @year > last_year }
+
+pub fn Game.score(self) -> Int {
+  @collection.sum(caught => caught.kite.kind.points) + @festival_points
+}
+
+pub type Spent = no_cuts_left | no_ties_left
+
+pub fn Game.cut(edit self, number: Number) -> Cut {
+  if @cuts_left == 0 { fail Spent.no_cuts_left }
+  cut = @tree.cut(number)
+  @cuts_left -= 1
+  cut
+}
+
+pub fn Game.tie(edit self, number: Number, pull: Pull) {
+  if @ties_left == 0 { fail Spent.no_ties_left }
+  @tree.tie(number, pull)
+  @ties_left -= 1
+}
+
+data Weather { flights: List<Flight>, wind: Wind }
+
+// The weather has its own random numbers, so that nothing the player does can change it.
+fn Game.weather(self) -> Weather {
+  var rng = random.stream(@seed, 2 * @year)
+  flights = kites.lost_in(@year, edit rng)
+  Weather {
+    flights,
+    wind: if kites.is_festival(@year) { :breeze } else { storm.pick_wind(edit rng) },
+  }
+}
+
+// A kite's flight, and the twig that it ended on, if any.
+pub data Pass { flight: Flight, twig: Number? }
+
+pub data Year {
+  number: Int,
+  passes: List<Pass>,
+  festival_points: Int?,
+  growth: Growth,
+  wind: Wind,
+  breaks: List<Break>,
+}
+
+// Ends the winter, and plays out the spring's kites, the summer's growth and the autumn's wind.
+pub fn Game.pass_year(edit self) -> Year {
+  require not @is_over()
+
+  number = @year
+  weather = @weather()
+  var passes = List<Pass>()
+  for flight in weather.flights {
+    twig = @tree.fly(flight)
+    if twig is not none { @collection.push(Catch { kite: flight.kite, year: number }) }
+    passes.push(Pass { flight, twig })
+  }
+
+  festival_points = if kites.is_festival(number) { some(@hanging_points()) } else { none }
+  @festival_points += festival_points else 0
+
+  var rng = random.stream(@seed, 2 * number + 1)
+  growth = summer.pass(edit @tree, edit rng)
+  breaks = storm.blow(edit @tree, weather.wind)
+
+  @year += 1
+  @cuts_left = cuts_each_winter
+  @ties_left = ties_each_winter
+  Year { number, passes, festival_points, growth, wind: weather.wind, breaks }
+}
+
+// What the kites on the tree would score again at a festival.
+pub fn Game.hanging_points(self) -> Int { @tree.kites().sum(kite => kite.kind.points) }
+
+// Returns the year as it would go if the player did nothing more.
+pub fn Game.forecast(self) -> Year {
+  var future = copy self
+  future.pass_year()
+}
