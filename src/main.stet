@@ -1,15 +1,15 @@
 // The Kite Catching Tree, a game that reads and prints whole lines.
-import random
+import ./game { Game }
 import ./picture
-import ./summer
-import ./tree { Tree }
 
 fn main() {
-  var tree = Tree.sapling(), rng = random.new(1)
-  for year in 1..=60 {
-    growth = summer.pass(edit tree, edit rng)
-    if year % 10 != 0 { continue }
-    Console.print("Year {year}: {growth.sugar} sugar, {tree.branches.size} branches")
-    for line in picture.silhouette(tree) { Console.print(line) }
+  var game = Game(2)
+  while not game.is_over() {
+    if game.year % 20 == 0 {
+      for line in picture.silhouette(game.tree, game.forecast().passes) { Console.print(line) }
+      for line in picture.map(game.tree) { Console.print(line) }
+    }
+
+    _ = game.pass_year()
   }
 }

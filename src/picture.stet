@@ -1,6 +1,9 @@
 // Draws the tree's silhouette.
+import ./game { Pass }
 import ./grid { Cell, Heading, half_width, sky_height }
 import ./tree { Tree }
+
+const dots_between_letters = 9
 
 // The rows run upward from the grass, which is row 0.
 type Canvas { rows: List<List<u8>> }
@@ -50,8 +53,7 @@ fn Canvas.draw_hill(edit self) {
   @write(Cell { x: 0, y: 1 }, "|")
 }
 
-// Twigs are drawn last, so that old wood never hides one.
-fn Canvas.draw_tree(edit self, tree: Tree) {
+fn Canvas.draw_wood(edit self, tree: Tree) {
   for number, branch in tree.branches {
     pattern = strokes(branch.heading)
     for at, cell in tree.cells_of(number) {
@@ -59,29 +61,64 @@ fn Canvas.draw_tree(edit self, tree: Tree) {
       @write(cell, pattern[stroke..stroke + 1])
     }
   }
+}
 
+fn Canvas.draw_kites(edit self, tree: Tree) {
   for number, branch in tree.branches {
-    if not tree.is_twig(branch) { continue }
+    if branch.snag is some(snag) { @write(tree.kite_cell(number, snag), snag.kite.kind.glyph) }
+  }
+}
+
+fn Canvas.draw_free_twigs(edit self, tree: Tree) {
+  for number, branch in tree.branches {
+    if not tree.can_snag(branch) { continue }
     for cell in tree.cells_of(number) { @write(cell, "*") }
   }
 }
 
-pub fn silhouette(tree: Tree) -> List<Text> {
+// The letter by which the picture and the forecast name a year's kite.
+pub fn letter(at: Int) -> Text { "{Char(u8('a') + u8(at))}" }
+
+// Dots every other column of a path, as far as the kite gets, with its letter now and then.
+fn Canvas.draw_path(edit self, tree: Tree, pass: Pass, name: Str) {
+  twig_cells = if pass.twig is some(twig) { tree.cells_of(twig) } else { [] }
+  var columns = Set<Int>()
+  for cell in pass.flight.path {
+    if twig_cells.has(cell) { break }
+    if cell.x % 2 != 0 or columns.has(cell.x) { continue }
+    @write(cell, if columns.size % dots_between_letters == 0 { name } else { "." })
+    columns.add(cell.x)
+  }
+}
+
+// Free twigs are drawn last, so that the picture shows every cell that could catch a kite.
+pub fn silhouette(tree: Tree, passes: [Pass]) -> List<Text> {
   var canvas = Canvas()
   canvas.draw_hill()
-  canvas.draw_tree(tree)
+  for at, pass in passes { canvas.draw_path(tree, pass, letter(at)) }
+  canvas.draw_wood(tree)
+  canvas.draw_kites(tree)
+  canvas.draw_free_twigs(tree)
   canvas.lines()
 }
 
-test "the sapling is all twigs, on a bare hill" {
-  expect silhouette(Tree.sapling()) == [
-    `                                          *`,
-    ` 6                                   *   *`,
-    `                                      * *`,
-    ` 4                                     *`,
-    `                                       *`,
-    ` 2                                     *`,
-    `                                       |`,
-    `   .,.'.,,.".,..'.,..,".,.'.,,.'.,."._/|\_.,.'.,,.".,..'.,..,".,.'.,,.'.,.".`,
-  ]
+// The bare tree, with each branch's number written on it.
+pub fn map(tree: Tree) -> List<Text> {
+  var canvas = Canvas(), labeled = Set<Cell>()
+  canvas.draw_hill()
+  canvas.draw_wood(tree)
+  for number, _ in tree.branches {
+    label = "{number}"
+
+    // A label needs a gap on each side, or it would run into the next one.
+    cells = tree.cells_of(number)
+    spot = cells.last_where(cell => {
+      not labeled.any(near => near.y == cell.y and -1 <= near.x - cell.x <= label.size)
+    }) else continue
+
+    canvas.write(spot, label)
+    for at in 0..label.size { labeled.add(Cell { ..spot, x: spot.x + at }) }
+  }
+
+  canvas.lines()
 }
