@@ -1,0 +1,68 @@
+// Reads a line that the player typed.
+import ./game { last_year }
+import ./grid { Pull }
+import ./tree { Number }
+
+pub type Years = Int where 1 <= it <= last_year
+
+pub type Command =
+  | cut(Number)
+  | tie(Number, Pull)
+  | undo
+  | next(Years)
+  | look
+  | map
+  | kites
+  | help
+  | quit
+
+pub table Mistake | advice: Str {
+  bad_cut         | "Name one branch to cut, as in: cut 3"
+  bad_tie         | "Name a branch and left, right, up or down, as in: tie 3 down"
+  bad_next        | "Give a number of years from 1 to 60, as in: next 5"
+  unknown         | "That isn't a command. Type help to see them."
+}
+
+// Returns none for a blank line.
+pub fn parse(line: Str) -> Command? {
+  lowered = line.lower_ascii()
+  words = lowered.words().list()
+  match words {
+    [] => none
+    ["cut" | "c", number] => :cut(number.to_int() else fail Mistake.bad_cut)
+    ["cut" | "c", ..] => fail Mistake.bad_cut
+    ["tie" | "t", number, pull] => :tie(
+      number.to_int() else fail Mistake.bad_tie,
+      Pull.from_name(pull) else fail Mistake.bad_tie,
+    )
+    ["tie" | "t", ..] => fail Mistake.bad_tie
+    ["next" | "n"] => :next(1)
+    ["next" | "n", years] => {
+      count = years.to_int() else fail Mistake.bad_next
+      :next(Years.of(count) else fail Mistake.bad_next)
+    }
+    ["next" | "n", ..] => fail Mistake.bad_next
+    ["undo" | "u"] => :undo
+    ["look" | "l"] => :look
+    ["map" | "m"] => :map
+    ["kites" | "k"] => :kites
+    ["help" | "h" | "?"] => :help
+    ["quit" | "q"] => :quit
+    else => fail Mistake.unknown
+  }
+}
+
+test "commands are read in any case and spacing, and by their first letters" {
+  expect parse(each("cut 12", "  CUT\t12 ", "c 12")) == :cut(12)
+  expect parse(each("tie 4 down", "t 4 Down")) == :tie(4, :down)
+  expect parse(each("next", "n", "next 1")) == :next(1)
+  expect parse("next 60") == :next(60)
+  expect parse(each("", " \t")) is none
+}
+
+test "a line that's wrong says how" {
+  expect parse(each("cut", "cut x", "cut 1 2", "cut 99999999999999999999")) fails :bad_cut
+  expect parse(each("tie", "tie 2", "tie left 2", "tie 2 sideways")) fails :bad_tie
+  expect parse(each("next 0", "next -1", "next 61", "next year", "next 1 2")) fails :bad_next
+  expect parse(each("prune 2", "quit now", "é")) fails :unknown
+}
