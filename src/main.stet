@@ -1,15 +1,16 @@
 // The Kite Catching Tree, a game that reads and prints whole lines.
 import ./game { Game }
-import ./picture
+import ./report
 
 fn main() {
-  var game = Game(2)
+  var game = Game(3)
   while not game.is_over() {
     if game.year % 20 == 0 {
-      for line in picture.silhouette(game.tree, game.forecast().passes) { Console.print(line) }
-      for line in picture.map(game.tree) { Console.print(line) }
+      for line in report.winter(game) { Console.print(line) }
     }
 
-    _ = game.pass_year()
+    for line in report.year(game.pass_year()) { Console.print(line) }
   }
+
+  for line in report.ending(game) { Console.print(line) }
 }
