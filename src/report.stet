@@ -1,6 +1,5 @@
 // Puts the game into words.
 import ./game { Catch, Game, Pass, Year, last_year }
-import ./grid { Heading }
 import ./kites { Kind, Kite }
 import ./picture
 import ./summer
@@ -10,7 +9,7 @@ const page_width = 78
 const branches_per_line = 3
 
 // Breaks a sentence between words, and indents what runs over.
-pub fn wrapped(sentence: Str) -> List<Text> {
+fn wrapped(sentence: Str) -> List<Text> {
   var lines = List<Text>(), line = ""
   for word in sentence.words() {
     if line.size + 1 + word.size > page_width { lines.push(replace(edit line, " ")) }
@@ -28,8 +27,6 @@ fn listed(items: [Text]) -> Text {
 }
 
 fn points(count: Int) -> Text { count.with_noun("point", "points") }
-
-pub fn heading_words(heading: Heading) -> Text { heading.name.replace("_", " ") }
 
 // Such as "12* on 7   2y ^9", for a free twig on branch 7, two years old, with its tip at height 9.
 fn branch_entry(tree: Tree, number: Number) -> Text {
@@ -102,7 +99,11 @@ pub fn cut(number: Number, done: Cut) -> List<Text> {
   wrapped("You cut {limb_words(number, done.fallen)}. {waking}")
 }
 
-pub fn forecast(game: Game) -> List<Text> {
+pub fn tie(number: Number, tree: Tree) -> List<Text> {
+  ["You tie branch {number}, which is now {tree.branches[number].heading.name.replace("_", " ")}."]
+}
+
+fn forecast(game: Game) -> List<Text> {
   coming = game.forecast()
   var lines: List<Text> = ["If you do nothing more:"]
   for at, pass in coming.passes {
@@ -132,7 +133,7 @@ fn festival_notice(year: Int) -> Text {
   "The festival is {when}, and its dragon flies at height {kites.dragon_height(festival)}."
 }
 
-pub fn allowance(game: Game) -> Text {
+fn allowance(game: Game) -> Text {
   "You have {game.cuts_left.with_noun("cut", "cuts")} and {game.ties_left.with_noun("tie", "ties")} left this winter."
 }
 
@@ -146,6 +147,11 @@ pub fn winter(game: Game) -> List<Text> {
     + [festival_notice(game.year)]
     + forecast(game)
     + [allowance(game)]
+}
+
+// Shows what a move has changed, without the rest of the winter's page.
+pub fn after_move(news: [Text], game: Game) -> List<Text> {
+  picture.silhouette(game.tree, game.forecast().passes) + news + forecast(game) + [allowance(game)]
 }
 
 pub fn year(past: Year) -> List<Text> {

@@ -1,0 +1,29 @@
+// These tests run the real main on a simulated machine.
+import server/scenarios { CommandResult, run_command }
+
+fn with_game(scene: fn()) { scenarios.run(main, autostart: false, scene) }
+
+test "a whole game is played to its score, and a seed repeats it" with scenarios {
+  with_game(() => {
+    moves = "tie 3 down\nnext 5\ncut 2\nnext 55\nlook\n"
+    played = run_command("--seed 4", input: moves)
+    expect played.exit_code == 0 and played.stderr == ""
+    expect played.stdout.contains("You tie branch 3, which is now slanting right.")
+    expect played.stdout.contains("== After 60 years ==")
+    expect played.stdout.count("== Winter of year") == 2  // The last line is never read.
+    expect run_command("--seed 4", input: moves) == played
+    expect run_command("--seed 5", input: moves) != played
+  })
+}
+
+test "quitting, or the end of the input, gives the score so far" with scenarios {
+  with_game(() => {
+    played = run_command("--seed -3", input: each("", "quit\nnext\n"))
+    expect played.exit_code == 0
+    expect played.stdout.ends_with("Final score: 0 points, with seed -3.\n")
+  })
+}
+
+test "a seed has to be a number" with scenarios {
+  with_game(() => { expect run_command("--seed oak").exit_code == 2 })
+}

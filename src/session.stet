@@ -1,0 +1,129 @@
+// Answers each line that the player types. It uses no ports.
+import ./commands { Command, Years }
+import ./game { Game, Spent, cuts_each_winter, ties_each_winter }
+import ./grid { Pull }
+import ./kites { Kind }
+import ./picture
+import ./report
+import ./tree { Number, Refusal, supple_years, twig_years }
+
+pub type Session {
+  game: Game,
+  earlier: List<Game> = [],  // the game before each of this winter's moves
+  has_quit: Bool = false,
+}
+
+pub fn Session.new(seed: Int) -> Session { Session { game: Game(seed) } }
+
+pub fn Session.is_finished(self) -> Bool { @has_quit or @game.is_over() }
+
+pub fn Session.opening(self) -> List<Text> {
+  introduction = """
+    THE KITE CATCHING TREE (seed {@game.seed})
+
+    You have planted a tree on the windy hill where the town loses its kites, and
+    you have sixty years to shape it. Only twigs (*) catch kites, and twigs soon
+    age. But every cut wakes buds farther down, and those make new twigs.
+
+    Try "tie 3 down", "cut 2" and "undo", then "next". Type "help" for the rules.
+    """
+  lines_of(introduction) + report.winter(@game)
+}
+
+pub fn Session.closing(self) -> List<Text> { report.ending(@game) }
+
+pub fn Session.answer(edit self, line: Str) -> List<Text> {
+  require not @is_finished()
+
+  command = commands.parse(line) catch mistake { return [mistake.advice] }
+  @obey(command else return []) catch e {
+    match e {
+      Refusal(refusal) => [explain_refusal(refusal)]
+      Spent(:no_cuts_left) => ["You have no cuts left this winter."]
+      Spent(:no_ties_left) => ["You have no ties left this winter."]
+    }
+  }
+}
+
+table explain_refusal(refusal: Refusal) -> Str {
+  :no_such_branch => "There's no branch with that number. Type map to see them."
+  :is_trunk       => "The trunk can't be cut or tied."
+  :too_stiff      => "That wood is too old to bend."
+  :wont_bend      => "That branch won't bend that way."
+  :out_of_sky     => "That would push the limb into the ground or out of the picture."
+}
+
+fn Session.obey(edit self, command: Command) -> List<Text> {
+  match command {
+    :cut(number) => @cut(number)
+    :tie(number, pull) => @tie(number, pull)
+    :undo => @undo()
+    :next(years) => @pass(years)
+    :look => report.winter(@game)
+    :map => picture.map(@game.tree)
+    :kites => report.collection(@game)
+    :help => help()
+    :quit => {
+      @has_quit = true
+      []
+    }
+  }
+}
+
+fn Session.cut(edit self, number: Number) -> List<Text> {
+  before = copy @game
+  done = @game.cut(number)
+  @earlier.push(before)
+  report.after_move(report.cut(number, done), @game)
+}
+
+fn Session.tie(edit self, number: Number, pull: Pull) -> List<Text> {
+  before = copy @game
+  @game.tie(number, pull)
+  @earlier.push(before)
+  report.after_move(report.tie(number, @game.tree), @game)
+}
+
+fn Session.undo(edit self) -> List<Text> {
+  @game = @earlier.pop() else return ["There's nothing to undo this winter."]
+  report.after_move(["You think better of it."], @game)
+}
+
+fn Session.pass(edit self, years: Years) -> List<Text> {
+  @earlier.clear()
+  var lines = List<Text>()
+  for _ in 0..years {
+    lines.append(report.year(@game.pass_year()))
+    if @game.is_over() { return lines }
+  }
+
+  lines + report.winter(@game)
+}
+
+fn lines_of(text: Str) -> List<Text> { text.lines().map(line => copy line) }
+
+fn help() -> List<Text> {
+  page = """
+    Commands (their first letters will do):
+      cut N      remove branch N and all that's on it ({cuts_each_winter} cuts each winter)
+      tie N WAY  bend branch N a notch left, right, up or down ({ties_each_winter} ties each winter)
+      undo       take back this winter's last cut or tie
+      next [N]   let one year pass, or N of them
+      map        draw the tree with its branches' numbers
+      look       show this winter's page again
+      kites      list the collection
+      quit       end the game
+
+    Spring: Kites fly along the dotted paths, and snag on the first free twig (*).
+      Wood is a twig for {twig_years} years, and holds one kite. It can be tied for {supple_years} years.
+    Summer: Leaves make sugar, and the buds in the best light spend it on shoots.
+      A growing tip holds back the buds below it, and less so if it's tied down.
+      Old buds sleep until a cut wakes them. Kites shade the leaves.
+    Autumn: The wind pulls on the kites, and snaps a limb that holds too many.
+    Score: A kite scores when it's caught, and again at each festival, every tenth
+      year, if it's still hanging.
+    """
+  lines_of(page) + Kind.all.map(kind => {
+    "  {kind.glyph} {kind.name.pad_end(8)} {"{kind.points}".pad_start(2)} points, {kind.habit}"
+  })
+}
