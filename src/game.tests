@@ -1,4 +1,5 @@
 import ./samples { young_tree }
+import ./tree { Refusal }
 
 fn idle_game(seed: Int, years: Int) -> Game {
   var game = Game(seed)
@@ -58,4 +59,49 @@ test "a kite scores when it's caught, and again at each festival that it's hangi
   }
 
   expect expected > 0
+}
+
+// How good a position looks to a player who reads the forecast, and thinks no farther ahead.
+fn Game.promise(self) -> Int {
+  var future = copy self
+  year = future.pass_year()
+  2 * future.score()
+    + future.hanging_points()
+    + year.growth.shoots.sum(shoot => shoot.length)
+    + future.tree.wood() / 4
+}
+
+// Makes the most promising move, if any is better than none.
+fn Game.improve(edit self, make_move: fn(edit Game, Number) fails Spent | Refusal) {
+  var best = copy self, best_promise = @promise()
+  for number in @tree.branches.keys() {
+    var tried = copy self
+    make_move(edit tried, number) catch _ { continue }
+    promise = tried.promise()
+    if promise > best_promise {
+      best = tried
+      best_promise = promise
+    }
+  }
+
+  self = best
+}
+
+test "a player who heeds the forecast catches far more than one who does nothing" {
+  set_time_limit(120s)
+  var tended = 0, neglected = 0
+  for seed in 0..2 {
+    var game = Game(seed)
+    while not game.is_over() {
+      game.improve((edit tried, number) => { _ = tried.cut(number) })
+      game.improve((edit tried, number) => tried.tie(number, :left))
+      game.improve((edit tried, number) => tried.tie(number, :right))
+      _ = game.pass_year()
+    }
+
+    tended += game.collection.size
+    neglected += idle_game(seed, 60).collection.size
+  }
+
+  expect 2 * tended > 3 * neglected
 }

@@ -9,7 +9,7 @@ pub table Kind | points: Size | drag: Size | shade: Size | glyph: Str | habit: S
   fish         | 4            | 4          | 3           | "><"       | "dives for the grass"
   swallow      | 5            | 3          | 2           | "vv"       | "climbs past the crown's edge"
   box          | 6            | 8          | 5           | "[]"       | "flies high and level"
-  dragon       | 20           | 12         | 8           | "&&"       | "flies only at a festival"
+  dragon       | 15           | 9          | 8           | "&&"       | "flies only at a festival"
 }
 
 pub type Color = red | orange | yellow | green | blue | violet | silver | striped | spotted | paper

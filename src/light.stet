@@ -7,7 +7,7 @@ const shadow_depth = 8  // rows
 const shade_that_halves_light = 8
 const leaf_shade = 1
 
-const light_per_sugar = 40
+const light_per_sugar = 45
 const wood_per_upkeep = 2
 
 data Shadow { from: Cell, shade: Int }
@@ -46,7 +46,7 @@ pub fn Canopy.light_at(self, cell: Cell) -> Int {
 // and more as they spread, so that even a stump can sprout.
 pub fn spare_sugar(tree: Tree) -> Size {
   canopy = Canopy(tree)
-  from_roots = 30 + tree.age
+  from_roots = 48 + tree.age * 2 / 3
   from_leaves = canopy.leaves.sum(leaf => canopy.light_at(leaf)) / light_per_sugar
   max(from_roots + from_leaves - tree.wood() / wood_per_upkeep, 0)
 }

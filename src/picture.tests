@@ -1,13 +1,13 @@
 import ./samples { level_flight, young_tree }
 
-test "the sapling is all twigs, on a bare hill" {
+test "the sapling is two twigs on a trunk, on a bare hill" {
   expect silhouette(Tree.sapling(), []) == [
     `                                          *`,
     ` 6                                   *   *`,
     `                                      * *`,
-    ` 4                                     *`,
-    `                                       *`,
-    ` 2                                     *`,
+    ` 4                                     |`,
+    `                                       |`,
+    ` 2                                     |`,
     `                                       |`,
     `   .,.'.,,.".,..'.,..,".,.'.,,.'.,."._/|\_.,.'.,,.".,..'.,..,".,.'.,,.'.,.".`,
   ]
@@ -29,9 +29,9 @@ test "old wood, free twigs, kites and paths each have their own marks" {
     `                                          *`,
     ` 6                                   \   *****`,
     `                                      []*`,
-    ` 4                                     *`,
-    `                                       *`,
-    ` 2                                     *`,
+    ` 4                                     |`,
+    `                                       |`,
+    ` 2                                     |`,
   ]
 }
 

@@ -184,10 +184,10 @@ pub fn year(past: Year) -> List<Text> {
 }
 
 table verdict(score: Int) -> Str {
-  0..=399   => "The town hardly looks up as it passes."
-  400..=699 => "Children know where to look for a lost kite."
-  700..=999 => "People climb the hill on Sundays just to see it."
-  else      => "They say that no kite has left the town in living memory."
+  0..=599    => "The town hardly looks up as it passes."
+  600..=899  => "Children know where to look for a lost kite."
+  900..=1199 => "People climb the hill on Sundays just to see it."
+  else       => "They say that no kite has left the town in living memory."
 }
 
 pub fn ending(game: Game) -> List<Text> {

@@ -4,7 +4,7 @@ test "the list gives each branch's number, parent, age, height and kite, down th
   var tree = young_tree()
   _ = tree.fly(level_flight(:box, 9))
   expect branch_list(tree)[1..] == [
-    "  1* trunk  3y ^4           3* on 1   2y ^7           5* on 3   1y ^6",
+    "  1  trunk  3y ^4           3* on 1   2y ^7           5* on 3   1y ^6",
     "  2* on 1   2y ^6           4* on 3   1y ^10          6  on 4   0y ^10 []",
   ]
 }

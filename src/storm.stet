@@ -17,8 +17,11 @@ pub fn load(tree: Tree, number: Number) -> Int {
   tree.limb(number).sum(other => tree.branches[other].snag?.kite.kind.drag else 0)
 }
 
-// Wood thickens with every summer.
-pub fn strength(tree: Tree, branch: Branch) -> Int { 10 + 2 * tree.age_of(branch) }
+// Wood adds a ring every summer, and each ring is larger than the last.
+pub fn strength(tree: Tree, branch: Branch) -> Int {
+  age = tree.age_of(branch)
+  12 + 2 * age + age * age / 4
+}
 
 // The youngest wood gives way first, which may save the limb that it grew on. The trunk always
 // holds.

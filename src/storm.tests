@@ -24,7 +24,6 @@ test "kites that each twig could hold can together bring down their limb" {
 
 test "a branch holds a pull that's exactly its strength" {
   var tree = young_tree()
-  tree.grow([])
   expect tree.fly(level_flight(:diamond, 9)) == 6
   expect strength(tree, tree.branches[6]) == 12
   expect blow(edit tree, :storm).is_empty()

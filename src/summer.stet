@@ -14,10 +14,9 @@ const sugar_per_bud = 28
 // Shoots stay clear of the grass.
 const lowest_shoot = 3
 
-// The end of a twig that nothing has grown from yet.
-fn is_growing_tip(tree: Tree, joint: Joint) -> Bool {
-  branch = tree.branches[joint.branch]
-  joint.step == branch.length and tree.is_twig(branch) and tree.is_end(joint.branch)
+// The end of a branch that nothing has grown from.
+fn is_tip(tree: Tree, joint: Joint) -> Bool {
+  joint.step == tree.branches[joint.branch].length and tree.is_end(joint.branch)
 }
 
 // How strongly a tip holds back the buds below it. Tying a twig down weakens it.
@@ -29,12 +28,12 @@ table dominance(heading: Heading) -> Int {
   :drooping_left or :drooping_right => 10
 }
 
-// Each growing tip suppresses the joints on its way down to the roots, the nearest ones most.
+// Each twig's tip suppresses the joints on its way down to the roots, the nearest ones most.
 fn suppression(tree: Tree) -> Map<Joint, Int> {
   var held = Map<Joint, Int>()
   for number, branch in tree.branches {
     tip = Joint { branch: number, step: branch.length }
-    if not is_growing_tip(tree, tip) { continue }
+    if not (tree.is_twig(branch) and is_tip(tree, tip)) { continue }
     for distance, joint in tree.joints_below(tip) {
       if distance > 0 {
         held.get_or_insert(joint, 0) += dominance(branch.heading) / (distance + 1)
@@ -45,16 +44,22 @@ fn suppression(tree: Tree) -> Map<Joint, Int> {
   held
 }
 
+// A tree with little wood left stirs even its oldest buds, so that a storm can't end the game.
+fn deepest_slumber(tree: Tree) -> Int { 3 * tree.wood() }
+
+// Returns how many more steps the roots could lift sap past a joint. They reach farther as they
+// spread, which is what makes a tall tree take decades.
+fn reach_past(tree: Tree, joint: Joint) -> Int { 9 + tree.age / 4 - tree.joints_below(joint).size }
+
 // How hard a bud pulls on the sugar. One whose vigor isn't above zero stays shut.
 fn vigor(tree: Tree, bud: Bud, sunlight: Int, held_back: Int) -> Int {
-  // Young roots can't lift sap far, which is what makes a tall tree take decades.
-  too_far = max(tree.joints_below(bud.joint).size - (6 + tree.age / 4), 0)
-  pull = sunlight - 25 * too_far
-  if bud.is_awake { return pull + light.full_light }
-  if is_growing_tip(tree, bud.joint) { return pull }
+  if bud.is_awake { return sunlight + light.full_light }
 
-  // The longer that a bud has slept, the less it takes to keep it asleep.
-  pull - held_back - 10 - 6 * tree.age_of(tree.branches[bud.joint.branch])
+  // Buds sleep more deeply the longer they've slept and the older the tree is, so a tree that's
+  // never cut slows to a stop.
+  years_asleep = tree.age_of(tree.branches[bud.joint.branch])
+  slumber = if is_tip(tree, bud.joint) { 3 * years_asleep } else { 6 * years_asleep }
+  sunlight - held_back - min(slumber + 2 * tree.age, deepest_slumber(tree))
 }
 
 data Contender { joint: Joint, vigor: Int }
@@ -117,17 +122,20 @@ fn choose_heading(
 // A bud that will open, with the most that its shoot has room for.
 data Opening { joint: Joint, heading: Heading, vigor: Int, room: Int }
 
-// Opens up to `wanted` buds, the strongest first, passing over any that are hemmed in.
+// Opens up to `wanted` buds, the strongest first, passing over any that are hemmed in or too far
+// from the roots.
 fn open_buds(tree: Tree, wanted: Size, edit rng: Rng) -> List<Opening> {
   canopy = Canopy(tree)
   var taken = Set.of(tree.branches.keys().flat_map(number => tree.cells_of(number)))
   var openings = List<Opening>()
   for bud in contenders(tree, canopy) {
     if openings.size == wanted { break }
+    reach = reach_past(tree, bud.joint)
+    if reach < shortest_shoot { continue }
     foot = tree.cell_at(bud.joint)
     parent = tree.branches[bud.joint.branch].heading
     heading = choose_heading(parent, foot, taken, canopy, edit rng) else continue
-    steps = room(taken, foot, heading)
+    steps = min(room(taken, foot, heading), reach)
     taken.extend(grid.line(foot, heading, steps))
     openings.push(Opening { joint: bud.joint, heading, vigor: bud.vigor, room: steps })
   }

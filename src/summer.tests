@@ -1,5 +1,5 @@
 import random
-import ./samples { wild_tree }
+import ./samples { wild_tree, young_tree }
 
 fn vigor_at(tree: Tree, joint: Joint) -> Int? {
   contenders(tree, Canopy(tree)).first_where(bud => bud.joint == joint)?.vigor
@@ -15,9 +15,10 @@ test "a growing tip holds back the buds below it, the nearest ones most" {
 
 test "tips are stronger than side buds, and a shaded, suppressed bud stays shut" {
   sapling = Tree.sapling()
-  expect vigor_at(sapling, Joint { branch: 3, step: 3 }) == 100
-  expect vigor_at(sapling, Joint { branch: 3, step: 2 }) == 88 - 45 - 10
-  expect vigor_at(sapling, Joint { branch: 1, step: 3 }) is none
+  expect vigor_at(sapling, Joint { branch: 3, step: 3 }) == 100 - 2
+  expect vigor_at(sapling, Joint { branch: 3, step: 2 }) == 88 - 45 - 2
+  expect vigor_at(sapling, Joint { branch: 1, step: 3 }) == 61 - 52 - 8
+  expect vigor_at(young_tree(), Joint { branch: 1, step: 3 }) is none
 }
 
 test "the more vigorous bud gets the longer shoot, as far as it has room" {
@@ -63,4 +64,15 @@ test "tying a tip down loosens its hold on the buds below" {
   var tree = Tree.sapling()
   tree.tie(3, :down)
   expect suppression(tree)[Joint { branch: 3, step: 2 }] == 30
+}
+
+test "a trunk that storms have stripped, with nothing left to cut, sprouts by itself" {
+  var tree = wild_tree(0, each(0, 10, 59)), rng = random.new(0)
+  while tree.branches.keys().last() is some(number) and number != 1 { _ = tree.snap(number) }
+  expect not pass(edit tree, edit rng).shoots.is_empty()
+}
+
+test "a tree takes decades to reach the top of the sky" {
+  tree = wild_tree(each(0..10), 20)
+  expect tree.branches.all((number, _) => tree.cells_of(number).all(cell => cell.y <= 15))
 }

@@ -8,7 +8,7 @@ pub type Number = Int
 pub const trunk: Number = 1
 const trunk_foot = Cell { x: 0, y: 1 }
 
-// Wood is a twig, with leaves and a rough enough bark to snag a kite, for this many years.
+// A branch is a twig, with leaves and bark rough enough to snag a kite, for this many years.
 pub const twig_years = 4
 
 // Wood can be bent by a tie for this many years.
@@ -60,7 +60,9 @@ fn buds_along(branch: Number, length: Int) -> List<Bud> {
 
 pub fn Tree.age_of(self, branch: Branch) -> Int { @age - branch.born }
 
-pub fn Tree.is_twig(self, branch: Branch) -> Bool { @age_of(branch) < twig_years }
+pub fn Tree.is_twig(self, branch: Branch) -> Bool {
+  branch.base is not none and @age_of(branch) < twig_years
+}
 
 pub fn Tree.is_supple(self, branch: Branch) -> Bool { @age_of(branch) < supple_years }
 
