@@ -2,7 +2,7 @@
 import random { Rng }
 import ./grid { Cell, Heading }
 import ./light { Canopy }
-import ./tree { Bud, Joint, Shoot, Tree }
+import ./tree { Bud, Joint, Shoot, Tree, has_bud }
 
 pub const sugar_per_step = 10
 const shortest_shoot = 2
@@ -66,6 +66,8 @@ data Contender { joint: Joint, vigor: Int }
 
 // Returns the buds that would open if there were sugar and room for all, the strongest first.
 fn contenders(tree: Tree, canopy: Canopy) -> List<Contender> {
+  claim every contender in result { has_bud(tree.buds, contender.joint) }
+
   held = suppression(tree)
   tree.buds
     .map(bud => {
@@ -125,6 +127,9 @@ data Opening { joint: Joint, heading: Heading, vigor: Int, room: Int }
 // Opens up to `wanted` buds, the strongest first, passing over any that are hemmed in or too far
 // from the roots.
 fn open_buds(tree: Tree, wanted: Size, edit rng: Rng) -> List<Opening> {
+  claim result.size <= wanted
+  claim every opening in result { has_bud(tree.buds, opening.joint) }
+
   canopy = Canopy(tree)
   var taken = Set.of(tree.branches.keys().flat_map(number => tree.cells_of(number)))
   var openings = List<Opening>()
@@ -146,6 +151,11 @@ fn open_buds(tree: Tree, wanted: Size, edit rng: Rng) -> List<Opening> {
 // Gives each opening the shortest shoot, and then deals out the other steps one at a time, each to
 // the shoot with the most vigor for its length.
 fn share_out(openings: [Opening], steps: Int) -> List<Shoot> {
+  claim result.size == openings.size
+  claim every at, shoot in result {
+    shoot.from == openings[at].joint and shoot.length >= shortest_shoot
+  }
+
   var shoots = openings.map(opening => {
     Shoot { from: opening.joint, heading: opening.heading, length: shortest_shoot }
   })

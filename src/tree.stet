@@ -37,7 +37,37 @@ pub data Bud { joint: Joint, is_awake: Bool = false }
 pub type Tree {
   pub readonly branches: Map<Number, Branch>,
   pub readonly buds: List<Bud>,
-  pub readonly age: Int,  // in summers
+  pub readonly age: Size,  // in summers
+}
+  claim @branches.get(trunk) is some(branch) and branch.base is none
+  claim every _, branch in @branches { branch.length >= 1 and 0 <= branch.born <= @age }
+
+  // No branch floats. Each but the trunk grows from a joint of older wood that's still there.
+  claim every number, branch in @branches {
+    match branch.base {
+      none => number == trunk
+      some(base) => has_joint(@branches, base) and @branches[base.branch].born < branch.born
+    }
+  }
+
+  // No bud floats either, and each branch has one at its lowest joint.
+  claim every bud in @buds { has_joint(@branches, bud.joint) }
+  claim every number, _ in @branches { has_bud(@buds, Joint { branch: number, step: 1 }) }
+
+spec fn has_joint(branches: Map<Number, Branch>, joint: Joint) -> Bool {
+  branches.get(joint.branch) is some(branch) and 1 <= joint.step <= branch.length
+}
+
+pub spec fn has_bud(buds: [Bud], joint: Joint) -> Bool {
+  any bud in buds { bud.joint == joint }
+}
+
+// Says whether a branch is `root`, or grows from it by way of any number of others.
+pub spec fn grows_from(tree: Tree, number: Number, root: Number) -> Bool {
+  decreases tree.branches.get(number)?.born else 0
+
+  branch = tree.branches.get(number) else return false
+  number == root or (branch.base is some(base) and grows_from(tree, base.branch, root))
 }
 
 // A trunk with two side shoots, and a bud at every joint.
@@ -49,12 +79,13 @@ pub fn Tree.sapling() -> Tree {
     (3, Branch { base: fork, heading: :steep_right, length: 3, born: 1 }),
   ])
 
-  var buds = List<Bud>()
-  for number, branch in branches { buds.append(buds_along(number, branch.length)) }
-  Tree { branches, buds, age: 1 }
+  Tree { branches, buds: buds_along(trunk, 3) + buds_along(2, 2) + buds_along(3, 3), age: 1 }
 }
 
 fn buds_along(branch: Number, length: Int) -> List<Bud> {
+  claim every bud in result { bud.joint.branch == branch and 1 <= bud.joint.step <= length }
+  claim if length >= 1 { has_bud(result, Joint { branch, step: 1 }) }
+
   List.filled_by(length, at => Bud { joint: Joint { branch, step: at + 1 } })
 }
 
@@ -111,12 +142,25 @@ pub data Shoot { from: Joint, heading: Heading, length: Int }
 
 // Ends a summer: the shoots grow, the tree ages, and the buds that didn't sprout fall asleep.
 pub fn Tree.grow(edit self, shoots: [Shoot]) {
+  proved require every shoot in shoots { has_bud(@buds, shoot.from) and shoot.length >= 1 }
+
   @age += 1
   for edit bud in @buds { bud.is_awake = false }
-  for shoot in shoots { @sprout(shoot) }
+  for shoot in shoots {
+    invariant every other in shoots {
+      has_joint(@branches, other.from) and @branches[other.from.branch].born < @age
+    }
+
+    @sprout(shoot)
+  }
 }
 
 fn Tree.sprout(edit self, shoot: Shoot) {
+  proved require has_joint(@branches, shoot.from) and @branches[shoot.from.branch].born < @age
+  proved require shoot.length >= 1
+  claim @age == old @age
+  claim every number, branch in old @branches { @branches.get(number) == branch }
+
   // A shoot uses up its bud, but the lowest bud of a branch always leaves a spare. So however old
   // the wood is, a cut has a bud below it to wake.
   if shoot.from.step > 1 { @buds.retain(bud => bud.joint != shoot.from) }
@@ -134,16 +178,36 @@ fn Tree.sprout(edit self, shoot: Shoot) {
 
 // Numbers are used again, so that they stay short enough to fit in the picture.
 fn Tree.unused_number(self) -> Number {
+  claim not @branches.has(result)
+
   var number = trunk + 1
   while @branches.has(number) { number += 1 }
   number
 }
 
+fn Tree.is_on_limb(self, number: Number, root: Number) -> Bool {
+  require @branches.has(number)
+  claim result == grows_from(self, number, root)
+
+  var below = number
+  while below != root {
+    invariant @branches.has(below)
+      and grows_from(self, below, root) == grows_from(self, number, root)
+
+    decreases @branches[below].born
+
+    base = @branches[below].base else return false
+    below = base.branch
+  }
+
+  true
+}
+
 // Returns the branch and everything that grows from it.
-pub fn Tree.limb(self, number: Number) -> List<Number> {
-  @branches.keys().filter(other => {
-    @way_down(Joint { branch: other, step: 0 }).any(joint => joint.branch == number)
-  })
+pub fn Tree.limb(self, root: Number) -> List<Number> {
+  claim every number: Number { result.has(number) == grows_from(self, number, root) }
+
+  @branches.keys().filter(number => @is_on_limb(number, root))
 }
 
 pub type Refusal = no_such_branch | is_trunk | too_stiff | wont_bend | out_of_sky
@@ -160,6 +224,17 @@ pub data Fallen { branches: List<Number>, kites: List<Kite> }
 pub data Cut { fallen: Fallen, woken: List<Joint> }
 
 pub fn Tree.cut(edit self, number: Number) -> Cut {
+  claim fails == (number == trunk or not (old @branches).has(number))
+  claim if fails { identical(self, old self) } else { is_without_limb(self, old self, number) }
+
+  // The buds on the limb go with it, and no others come or go.
+  claim if succeeds {
+    every joint: Joint {
+      has_bud(@buds, joint)
+        == (has_bud(old @buds, joint) and not grows_from(old self, joint.branch, number))
+    }
+  }
+
   wound = @base_of(number)
   fallen = @remove_limb(number)
   Cut { fallen, woken: @wake_below(wound) }
@@ -168,15 +243,48 @@ pub fn Tree.cut(edit self, number: Number) -> Cut {
 // The wind takes a limb just as a cut does, but its ragged break wakes no buds.
 pub fn Tree.snap(edit self, number: Number) -> Fallen {
   require number != trunk
+  claim is_without_limb(self, old self, number)
 
   @remove_limb(number)
 }
 
+// Says that `after` is `before` without the limb that starts at `root`. The other branches are just
+// as they were, with their kites, and there are no new ones.
+pub spec fn is_without_limb(after: Tree, before: Tree, root: Number) -> Bool {
+  every number: Number {
+    after.branches.get(number)
+      == if grows_from(before, number, root) { none } else { before.branches.get(number) }
+  }
+}
+
 fn Tree.remove_limb(edit self, number: Number) -> Fallen {
+  proved require number != trunk
+  claim is_without_limb(self, old self, number) and @age == old @age
+  claim every bud: Bud {
+    @buds.has(bud) == ((old @buds).has(bud) and not grows_from(old self, bud.joint.branch, number))
+  }
+
   limb = @limb(number)
+  prove not grows_from(self, trunk, number)
+  prove every other, branch in @branches {
+    if branch.base is some(base) and limb.has(base.branch) { limb.has(other) }
+  } by {
+    unfold grows_from(self, other, number) 1
+  }
+
   kites = limb.filter_map(other => @branches[other].snag?.kite)
   @branches.retain((other, _) => not limb.has(other))
   @buds.retain(bud => not limb.has(bud.joint.branch))
+  prove every other: Number {
+    @branches.get(other) == if limb.has(other) { none } else { (old @branches).get(other) }
+  }
+
+  prove every _, branch in @branches {
+    if branch.base is some(base) {
+      not limb.has(base.branch) and (old @branches).has(base.branch)
+    }
+  }
+
   Fallen { branches: limb, kites }
 }
 
