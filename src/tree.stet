@@ -97,31 +97,62 @@ pub fn Tree.is_twig(self, branch: Branch) -> Bool {
 
 pub fn Tree.is_supple(self, branch: Branch) -> Bool { @age_of(branch) < supple_years }
 
-// Returns the joint, and then each one that carries it, down to the trunk.
-fn Tree.way_down(self, from: Joint) -> List<Joint> {
-  var joints: List<Joint> = [from], joint = from
-  while @branches[joint.branch].base is some(base) {
-    joints.push(base)
-    joint = base
+// Says whether `low` is on the way from `high` down to the ground. That includes `high` itself.
+pub spec fn is_below(branches: Map<Number, Branch>, low: Joint, high: Joint) -> Bool {
+  claim if result { branches.has(low.branch) }
+  decreases max(branches.get(high.branch)?.born else 0, 0)
+
+  branch = branches.get(high.branch) else return false
+  if low.branch == high.branch and 1 <= low.step <= high.step { return true }
+  base = branch.base else return false
+  parent = branches.get(base.branch) else return false
+  0 <= parent.born < branch.born and is_below(branches, low, base)
+}
+
+// Returns the joint, and then every joint between it and the ground.
+pub fn Tree.joints_below(self, from: Joint) -> List<Joint> {
+  require @branches.has(from.branch)
+  claim every joint: Joint { result.has(joint) == is_below(@branches, joint, from) }
+
+  var joints = List<Joint>(), top = from
+  loop {
+    invariant @branches.has(top.branch)
+    invariant every joint: Joint {
+      is_below(@branches, joint, from) == (joints.has(joint) or is_below(@branches, joint, top))
+    }
+
+    joints.append(joints_down(top))
+    top = @branches[top.branch].base else return joints
+  }
+}
+
+// Returns the joint, and then the ones below it on the same branch.
+fn joints_down(top: Joint) -> List<Joint> {
+  claim every joint: Joint {
+    result.has(joint) == (joint.branch == top.branch and 1 <= joint.step <= top.step)
+  }
+
+  var joints = List<Joint>(), step = top.step
+  while step >= 1 {
+    invariant step <= top.step and (step >= 0 or step == top.step)
+    invariant every joint: Joint {
+      joints.has(joint) == (joint.branch == top.branch and step < joint.step <= top.step)
+    }
+
+    joints.push(Joint { ..top, step })
+    step -= 1
   }
 
   joints
 }
 
-// Returns the joint, and then every joint between it and the ground.
-pub fn Tree.joints_below(self, from: Joint) -> List<Joint> {
-  @way_down(from).flat_map(top => {
-    List.filled_by(top.step, down => Joint { ..top, step: top.step - down })
-  })
-}
-
 pub fn Tree.cell_at(self, joint: Joint) -> Cell {
-  var cell = trunk_foot
-  for below in @way_down(joint) {
-    cell = cell.moved(@branches[below.branch].heading, below.step)
+  var cell = trunk_foot, top = joint
+  loop {
+    branch = @branches[top.branch]
+    cell = cell.moved(branch.heading, top.step)
+    top = branch.base else return cell
   }
-
-  cell
 }
 
 // Returns the cells that a branch fills, from its foot outward.
@@ -235,9 +266,38 @@ pub fn Tree.cut(edit self, number: Number) -> Cut {
     }
   }
 
+  // A bud below the wound is awake. Unless they all were already, it's one that this cut woke.
+  claim if succeeds and (old @branches)[number].base is some(wound) {
+    any bud in @buds { bud.is_awake and is_below(@branches, bud.joint, wound) }
+  }
+
+  claim if succeeds and (old @branches)[number].base is some(wound) {
+    if any bud in old @buds { not bud.is_awake and is_below(@branches, bud.joint, wound) } {
+      not result.woken.is_empty()
+    }
+  }
+
+  claim if succeeds and (old @branches)[number].base is some(wound) {
+    every joint in result.woken {
+      is_below(@branches, joint, wound)
+        and (old @buds).has(Bud { joint, is_awake: false })
+        and @buds.has(Bud { joint, is_awake: true })
+    }
+  }
+
   wound = @base_of(number)
   fallen = @remove_limb(number)
-  Cut { fallen, woken: @wake_below(wound) }
+  prove every bud in old @buds {
+    if is_below(@branches, bud.joint, wound) { @buds.has(bud) }
+  }
+
+  woken = @wake_below(wound)
+
+  // If no other bud is below the wound, the lowest one on its branch is.
+  spec lowest = Joint { ..wound, step: 1 }
+  prove has_bud(@buds, lowest) and is_below(@branches, lowest, wound)
+  prove if woken.size > 0 { @buds.has(Bud { joint: woken[0], is_awake: true }) }
+  Cut { fallen, woken }
 }
 
 // The wind takes a limb just as a cut does, but its ragged break wakes no buds.
@@ -290,12 +350,25 @@ fn Tree.remove_limb(edit self, number: Number) -> Fallen {
 
 // Wakes the nearest sleeping buds between the wound and the ground.
 fn Tree.wake_below(edit self, wound: Joint) -> List<Joint> {
-  sleeping = @joints_below(wound).filter(joint => @buds.has(Bud { joint, is_awake: false }))
-  woken = copy sleeping.first_items(buds_woken_by_a_cut)
-  for edit bud in @buds {
-    if woken.has(bud.joint) { bud.is_awake = true }
+  require @branches.has(wound.branch)
+  claim identical(@branches, old @branches) and @age == old @age
+  claim every joint: Joint { has_bud(@buds, joint) == has_bud(old @buds, joint) }
+  claim if result.is_empty() { @buds == old @buds }
+  claim if result.is_empty() {
+    every bud in @buds {
+      if is_below(@branches, bud.joint, wound) { bud.is_awake }
+    }
   }
 
+  claim every joint in result {
+    is_below(@branches, joint, wound)
+      and (old @buds).has(Bud { joint, is_awake: false })
+      and @buds.has(Bud { joint, is_awake: true })
+  }
+
+  sleeping = @joints_below(wound).filter(joint => @buds.has(Bud { joint, is_awake: false }))
+  woken = copy sleeping.first_items(buds_woken_by_a_cut)
+  @buds = @buds.map(bud => Bud { ..bud, is_awake: bud.is_awake or woken.has(bud.joint) })
   woken
 }
 
