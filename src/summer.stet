@@ -2,7 +2,7 @@
 import random { Rng }
 import ./grid { Cell, Heading }
 import ./light { Canopy }
-import ./tree { Bud, Joint, Shoot, Tree, has_bud }
+import ./tree { Bud, Joint, Shoot, Tree, has_bud, has_only_sprouted, total_length }
 
 pub const sugar_per_step = 10
 const shortest_shoot = 2
@@ -151,6 +151,8 @@ fn open_buds(tree: Tree, wanted: Size, edit rng: Rng) -> List<Opening> {
 // Gives each opening the shortest shoot, and then deals out the other steps one at a time, each to
 // the shoot with the most vigor for its length.
 fn share_out(openings: [Opening], steps: Int) -> List<Shoot> {
+  proved require shortest_shoot * openings.size <= steps
+  claim result.sum(shoot => shoot.length) <= steps
   claim result.size == openings.size
   claim every at, shoot in result {
     shoot.from == openings[at].joint and shoot.length >= shortest_shoot
@@ -162,6 +164,8 @@ fn share_out(openings: [Opening], steps: Int) -> List<Shoot> {
 
   var left = steps - shortest_shoot * openings.size
   while left > 0 {
+    invariant left >= 0 and shoots.sum(shoot => shoot.length) + left == steps
+
     var hungriest: Int? = none, most = -1
     for at, opening in openings {
       hunger = opening.vigor / shoots[at].length
@@ -182,6 +186,13 @@ fn share_out(openings: [Opening], steps: Int) -> List<Shoot> {
 pub data Growth { sugar: Size, shoots: List<Shoot> }
 
 pub fn pass(edit tree: Tree, edit rng: Rng) -> Growth {
+  claim has_only_sprouted(tree, old tree)
+
+  // The new wood is paid for out of this summer's sugar.
+  claim result.sugar == light.spare_sugar(old tree)
+  claim (total_length(tree.branches) - total_length((old tree).branches)) * sugar_per_step
+    <= result.sugar
+
   sugar = light.spare_sugar(tree)
   openings = open_buds(tree, sugar / sugar_per_bud, edit rng)
   shoots = share_out(openings, sugar / sugar_per_step)

@@ -171,13 +171,32 @@ pub fn Tree.wood(self) -> Int { @branches.values().sum(branch => branch.length) 
 
 pub data Shoot { from: Joint, heading: Heading, length: Int }
 
+pub spec fn total_length(branches: Map<Number, Branch>) -> Int {
+  branches.values().sum(branch => branch.length)
+}
+
+// Says that the branches of `before` are just as they were, and that each new one is bare and grows
+// from a bud that `before` had.
+pub spec fn has_only_sprouted(after: Tree, before: Tree) -> Bool {
+  (every number, branch in before.branches { after.branches.get(number) == branch })
+    and every number, branch in after.branches {
+      before.branches.has(number)
+        or (branch.snag is none and branch.base is some(base) and has_bud(before.buds, base))
+    }
+}
+
 // Ends a summer: the shoots grow, the tree ages, and the buds that didn't sprout fall asleep.
 pub fn Tree.grow(edit self, shoots: [Shoot]) {
   proved require every shoot in shoots { has_bud(@buds, shoot.from) and shoot.length >= 1 }
+  claim has_only_sprouted(self, old self)
+  claim total_length(@branches) == total_length(old @branches) + shoots.sum(shoot => shoot.length)
 
   @age += 1
   for edit bud in @buds { bud.is_awake = false }
-  for shoot in shoots {
+  for done, shoot in shoots {
+    invariant has_only_sprouted(self, old self)
+    invariant total_length(@branches)
+      == total_length(old @branches) + shoots[..done].sum(each => each.length)
     invariant every other in shoots {
       has_joint(@branches, other.from) and @branches[other.from.branch].born < @age
     }
@@ -191,6 +210,11 @@ fn Tree.sprout(edit self, shoot: Shoot) {
   proved require shoot.length >= 1
   claim @age == old @age
   claim every number, branch in old @branches { @branches.get(number) == branch }
+  claim every number, branch in @branches {
+    (old @branches).has(number) or (branch.base == shoot.from and branch.snag is none)
+  }
+
+  claim total_length(@branches) == total_length(old @branches) + shoot.length
 
   // A shoot uses up its bud, but the lowest bud of a branch always leaves a spare. So however old
   // the wood is, a cut has a bud below it to wake.
