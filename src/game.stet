@@ -4,7 +4,7 @@ import ./grid { Pull }
 import ./kites { Flight, Kite }
 import ./storm { Break, Wind }
 import ./summer { Growth }
-import ./tree { Cut, Number, Tree }
+import ./tree { Cut, Number, Tree, is_without_limb }
 
 pub const last_year = 60
 pub const cuts_each_winter = 3
@@ -22,6 +22,8 @@ pub type Game {
   pub readonly collection: List<Catch> = [],  // every kite ever caught, even if it's since fallen
   pub readonly festival_points: Int = 0,
 }
+  claim 1 <= @year <= last_year + 1
+  claim 0 <= @cuts_left <= cuts_each_winter and 0 <= @ties_left <= ties_each_winter
 
 pub fn Game.new(seed: Int) -> Game { Game { seed } }
 
@@ -34,6 +36,13 @@ pub fn Game.score(self) -> Int {
 pub type Spent = no_cuts_left | no_ties_left
 
 pub fn Game.cut(edit self, number: Number) -> Cut {
+  claim if fails {
+    identical(self, old self)
+  } else {
+    identical(self, Game { ..old self, tree: @tree, cuts_left: old @cuts_left - 1 })
+      and is_without_limb(@tree, old @tree, number)
+  }
+
   if @cuts_left == 0 { fail Spent.no_cuts_left }
   cut = @tree.cut(number)
   @cuts_left -= 1
@@ -41,6 +50,12 @@ pub fn Game.cut(edit self, number: Number) -> Cut {
 }
 
 pub fn Game.tie(edit self, number: Number, pull: Pull) {
+  claim if fails {
+    identical(self, old self)
+  } else {
+    identical(self, Game { ..old self, tree: @tree, ties_left: old @ties_left - 1 })
+  }
+
   if @ties_left == 0 { fail Spent.no_ties_left }
   @tree.tie(number, pull)
   @ties_left -= 1
@@ -73,6 +88,7 @@ pub data Year {
 // Ends the winter, and plays out the spring's kites, the summer's growth and the autumn's wind.
 pub fn Game.pass_year(edit self) -> Year {
   require not @is_over()
+  claim @year == old @year + 1
 
   number = @year
   weather = @weather()

@@ -398,6 +398,16 @@ fn Tree.wake_below(edit self, wound: Joint) -> List<Joint> {
 
 // Bends a branch by one notch. What grows from it is carried along, and keeps its own heading.
 pub fn Tree.tie(edit self, number: Number, pull: Pull) {
+  claim if fails { identical(self, old self) }
+  claim @buds == old @buds
+  claim every other: Number {
+    other == number or @branches.get(other) == (old @branches).get(other)
+  }
+
+  claim if succeeds {
+    @branches[number] == Branch { ..(old @branches)[number], heading: @branches[number].heading }
+  }
+
   _ = @base_of(number)
   if not @is_supple(@branches[number]) { fail Refusal.too_stiff }
 
@@ -411,15 +421,57 @@ pub fn Tree.tie(edit self, number: Number, pull: Pull) {
 // A twig holds one kite.
 pub fn Tree.can_snag(self, branch: Branch) -> Bool { @is_twig(branch) and branch.snag is none }
 
+// One of a branch's cells, counted from its foot.
+data Spot { branch: Number, at: Int }
+
+fn Tree.free_twig_at(self, cell: Cell) -> Spot? {
+  claim if result is some(spot) {
+    @branches.has(spot.branch)
+      and @can_snag(@branches[spot.branch])
+      and @cells_of(spot.branch).get(spot.at) == cell
+  } else {
+    every number, branch in @branches { not (@can_snag(branch) and @cells_of(number).has(cell)) }
+  }
+
+  for number, branch in @branches {
+    if @can_snag(branch) and @cells_of(number).find(cell) is some(at) {
+      return Spot { branch: number, at }
+    }
+  }
+
+  none
+}
+
 // Hangs the kite on the first free twig in its path, and returns that twig's number.
 pub fn Tree.fly(edit self, flight: Flight) -> Number? {
-  for cell in flight.path {
-    for number in @branches.keys() {
-      if not @can_snag(@branches[number]) { continue }
-      at = @cells_of(number).find(cell) else continue
-      @branches[number].snag = Snag { kite: flight.kite, at }
-      return number
+  // A kite is caught only on a young, bare branch, at a cell that's both the branch's and the
+  // path's.
+  claim if result is some(twig) {
+    (old @branches).get(twig) is some(branch)
+      and @age - branch.born < twig_years
+      and branch.snag is none
+      and @branches.get(twig)?.snag is some(snag)
+      and snag.kite == flight.kite
+      and (old self).cells_of(twig).get(snag.at) is some(cell)
+      and flight.path.has(cell)
+      and @branches[twig] == Branch { ..branch, snag }
+  }
+
+  claim every other: Number {
+    result == other or @branches.get(other) == (old @branches).get(other)
+  }
+
+  // It gets away only if its path meets no free twig.
+  claim if result is none {
+    every cell in flight.path {
+      every number, branch in @branches { not (@can_snag(branch) and @cells_of(number).has(cell)) }
     }
+  }
+
+  for cell in flight.path {
+    spot = @free_twig_at(cell) else continue
+    @branches[spot.branch].snag = Snag { kite: flight.kite, at: spot.at }
+    return spot.branch
   }
 
   none
