@@ -1,3 +1,5 @@
+import ./grid { Cell }
+
 fn after(lines: [Str]) -> Session {
   var session = Session(1)
   for line in lines { _ = session.answer(line) }
@@ -38,4 +40,57 @@ test "skipping years is the same as passing them one by one, and stops at sixty"
   expect not after(["next 59"]).is_finished()
   expect after(["next 59", "next 60"]) == after(["next 60"])
   expect after(["next 60"]).is_finished()
+}
+
+type Small = Int where 0 <= it <= 12
+type Move = cut(Small) | tie(Small, Pull) | undo | wait(Small) | map | noise(Text)
+
+fn Move.line(self) -> Text {
+  match self {
+    :cut(number) => "cut {number}"
+    :tie(number, pull) => "tie {number} {pull.name}"
+    :undo => "undo"
+    :wait(years) => "next {years}"
+    :map => "map"
+    :noise(text) => text
+  }
+}
+
+// Returns the cells that the picture shows as free twigs.
+fn stars(game: Game) -> Set<Cell> {
+  var cells = Set<Cell>()
+  rows = picture.silhouette(game.tree, [])
+  for at, row in rows {
+    for column, mark in row.bytes {
+      if mark == '*' { cells.add(Cell { x: column - 39, y: rows.size - 1 - at }) }
+    }
+  }
+
+  cells
+}
+
+test "after any moves, the tree is in the sky, and kites snag where the picture shows twigs" (
+  seed: Int,
+  moves: List<Move>,
+) {
+  var session = Session(seed)
+  for move in moves {
+    _ = session.answer(move.line())
+    if session.is_finished() { return }
+    tree = session.game.tree
+    expect tree.branches.all((number, _) => tree.cells_of(number).all(cell => cell.is_in_sky()))
+
+    twigs = stars(session.game)
+    for order, pass in session.game.forecast().passes {
+      meets_twig = pass.flight.path.any(cell => twigs.has(cell))
+      if pass.twig is not none { expect meets_twig }
+      if order == 0 and meets_twig { expect pass.twig is not none }
+    }
+  }
+}
+
+test "the year goes as the forecast said" {
+  var game = after(["tie 3 down", "next {each(1..30)}"]).game
+  promised = game.forecast()
+  expect game.pass_year() == promised
 }
