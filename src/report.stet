@@ -2,7 +2,7 @@
 import ./game { Catch, Game, Pass, Year, last_year }
 import ./kites { Kind, Kite }
 import ./picture
-import ./summer
+import ./summer { Growth }
 import ./tree { Cut, Fallen, Joint, Number, Tree }
 
 const page_width = 78
@@ -103,6 +103,18 @@ pub fn tie(number: Number, tree: Tree) -> List<Text> {
   ["You tie branch {number}, which is now {tree.branches[number].heading.name.replace("_", " ")}."]
 }
 
+// When nothing will grow, this says what the player could do about it.
+fn growth_forecast(growth: Growth) -> Text {
+  start = "Summer's {growth.sugar} sugar"
+  if not growth.shoots.is_empty() {
+    "{start} grows {growth.shoots.size.with_noun("shoot", "shoots")}."
+  } else if growth.sugar < summer.sugar_per_bud {
+    "{start} is too little for a shoot. Cut shade or old wood."
+  } else {
+    "{start} goes unused. Cut to wake buds that have room."
+  }
+}
+
 fn forecast(game: Game) -> List<Text> {
   coming = game.forecast()
   var lines: List<Text> = ["If you do nothing more:"]
@@ -112,9 +124,7 @@ fn forecast(game: Game) -> List<Text> {
     lines.push("  {picture.letter(at)}: {kite.title()} ({points(kite.kind.points)}) {fate}.")
   }
 
-  lines.push(
-    "  Summer's {coming.growth.sugar} sugar grows {coming.growth.shoots.size.with_noun("shoot", "shoots")}."
-  )
+  lines.push("  {growth_forecast(coming.growth)}")
   if coming.breaks.is_empty() { lines.push("  Autumn's {coming.wind.name} does no harm.") }
   for broken in coming.breaks {
     kite_count = broken.fallen.kites.size.with_noun("kite", "kites")

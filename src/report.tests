@@ -18,6 +18,11 @@ test "a cut says what fell and where the buds woke" {
   expect cut(2, tree.cut(2)) == ["You cut branch 2. The buds below it are already awake."]
 }
 
+test "a summer with no growth comes with advice" {
+  expect growth_forecast(Growth { sugar: 27, shoots: [] }).ends_with("Cut shade or old wood.")
+  expect growth_forecast(Growth { sugar: 28, shoots: [] }).ends_with("wake buds that have room.")
+}
+
 test "a long sentence breaks between words" {
   expect wrapped("kite ".repeat(17)) == ["kite ".repeat(15).trim_end(), "  kite kite"]
 }

@@ -9,7 +9,7 @@ const shortest_shoot = 2
 const longest_shoot = 4
 
 // The tree opens one bud for each this much sugar, so that shoots don't all come out stunted.
-const sugar_per_bud = 28
+pub const sugar_per_bud = 28
 
 // Shoots stay clear of the grass.
 const lowest_shoot = 3
