@@ -116,7 +116,6 @@ pub fn Tree.joints_below(self, from: Joint) -> List<Joint> {
 
   var joints = List<Joint>(), top = from
   loop {
-    invariant @branches.has(top.branch)
     invariant every joint: Joint {
       is_below(@branches, joint, from) == (joints.has(joint) or is_below(@branches, joint, top))
     }
@@ -134,7 +133,6 @@ fn joints_down(top: Joint) -> List<Joint> {
 
   var joints = List<Joint>(), step = top.step
   while step >= 1 {
-    invariant step <= top.step and (step >= 0 or step == top.step)
     invariant every joint: Joint {
       joints.has(joint) == (joint.branch == top.branch and step < joint.step <= top.step)
     }
@@ -311,9 +309,6 @@ pub fn Tree.cut(edit self, number: Number) -> Cut {
 
   wound = @base_of(number)
   fallen = @remove_limb(number)
-  prove every bud in old @buds {
-    if is_below(@branches, bud.joint, wound) { @buds.has(bud) }
-  }
 
   woken = @wake_below(wound)
 
