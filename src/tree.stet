@@ -274,11 +274,26 @@ fn Tree.base_of(self, number: Number) -> Joint {
 // What came down with a limb.
 pub data Fallen { branches: List<Number>, kites: List<Kite> }
 
+// Says that `fallen` names the limb that started at `root`, and the kites that hung on it.
+pub spec fn is_limb(fallen: Fallen, tree: Tree, root: Number) -> Bool {
+  (every number: Number {
+    fallen.branches.has(number) == grows_from(tree, number, root)
+  }) and fallen.kites == fallen.branches.filter_map(number => tree.branches.get(number)?.snag?.kite)
+}
+
 pub data Cut { fallen: Fallen, woken: List<Joint> }
 
 pub fn Tree.cut(edit self, number: Number) -> Cut {
   claim fails == (number == trunk or not (old @branches).has(number))
   claim if fails { identical(self, old self) } else { is_without_limb(self, old self, number) }
+  claim if succeeds { is_limb(result.fallen, old self, number) }
+
+  // The buds that it names are the only ones that wake, and none falls asleep.
+  claim if succeeds {
+    every bud in @buds {
+      if result.woken.has(bud.joint) { bud.is_awake } else { (old @buds).has(bud) }
+    }
+  }
 
   // The buds on the limb go with it, and no others come or go.
   claim if succeeds {
@@ -322,15 +337,18 @@ pub fn Tree.cut(edit self, number: Number) -> Cut {
 // The wind takes a limb just as a cut does, but its ragged break wakes no buds.
 pub fn Tree.snap(edit self, number: Number) -> Fallen {
   require number != trunk
-  claim is_without_limb(self, old self, number)
+  claim is_without_limb(self, old self, number) and is_limb(result, old self, number)
+  claim every bud: Bud {
+    @buds.has(bud) == ((old @buds).has(bud) and not grows_from(old self, bud.joint.branch, number))
+  }
 
   @remove_limb(number)
 }
 
 // Says that `after` is `before` without the limb that starts at `root`. The other branches are just
-// as they were, with their kites, and there are no new ones.
+// as they were, with their kites, there are no new ones, and no time has passed.
 pub spec fn is_without_limb(after: Tree, before: Tree, root: Number) -> Bool {
-  every number: Number {
+  after.age == before.age and every number: Number {
     after.branches.get(number)
       == if grows_from(before, number, root) { none } else { before.branches.get(number) }
   }
@@ -338,7 +356,7 @@ pub spec fn is_without_limb(after: Tree, before: Tree, root: Number) -> Bool {
 
 fn Tree.remove_limb(edit self, number: Number) -> Fallen {
   proved require number != trunk
-  claim is_without_limb(self, old self, number) and @age == old @age
+  claim is_without_limb(self, old self, number) and is_limb(result, old self, number)
   claim every bud: Bud {
     @buds.has(bud) == ((old @buds).has(bud) and not grows_from(old self, bud.joint.branch, number))
   }
@@ -372,6 +390,10 @@ fn Tree.wake_below(edit self, wound: Joint) -> List<Joint> {
   require @branches.has(wound.branch)
   claim identical(@branches, old @branches) and @age == old @age
   claim every joint: Joint { has_bud(@buds, joint) == has_bud(old @buds, joint) }
+  claim every bud in @buds {
+    if result.has(bud.joint) { bud.is_awake } else { (old @buds).has(bud) }
+  }
+
   claim if result.is_empty() { @buds == old @buds }
   claim if result.is_empty() {
     every bud in @buds {
