@@ -44,10 +44,32 @@ pub fn Cell.moved(self, heading: Heading, steps: Int) -> Cell {
   Cell { x: @x + steps * heading.across, y: @y + steps * heading.rise }
 }
 
+// A cell as claims see it, with no limit on its numbers.
+pub spec data Point { x: Int, y: Int }
+
+pub spec fn point_of(cell: Cell) -> Point { Point { x: cell.x, y: cell.y } }
+
+pub spec fn cells_in(heading: Heading, steps: Int) -> Int {
+  if heading.across.abs() == 2 { 2 * steps } else { steps }
+}
+
+// The cell `at` places along a straight piece of wood. Unless the wood is upright, each cell is in
+// the next column, and each step is in one row.
+pub spec fn along(foot: Point, heading: Heading, at: Int) -> Point {
+  step = if heading.across.abs() == 2 { at / 2 + 1 } else { at + 1 }
+  Point { x: foot.x + (at + 1) * heading.across.sign(), y: foot.y + step * heading.rise }
+}
+
 // Returns the cells of a straight piece of wood, from its foot outward, without the foot itself.
 pub fn line(foot: Cell, heading: Heading, steps: Int) -> List<Cell> {
+  claim result.size == cells_in(heading, max(steps, 0))
+  claim every at, cell in result { point_of(cell) == along(point_of(foot), heading, at) }
+
   var cells = List<Cell>()
   for step in 1..=steps {
+    invariant cells.size == cells_in(heading, step - 1)
+    invariant every at, cell in cells { point_of(cell) == along(point_of(foot), heading, at) }
+
     end = foot.moved(heading, step)
     if heading.across.abs() == 2 { cells.push(Cell { ..end, x: end.x - heading.across.sign() }) }
     cells.push(end)

@@ -1,5 +1,5 @@
 // The tree itself. Only this module can change one, so the rules about its shape are all here.
-import ./grid { Cell, Heading, Pull }
+import ./grid { Cell, Heading, Point, Pull, along, cells_in, point_of }
 import ./kites { Flight, Kite }
 
 // The number that the player knows a branch by.
@@ -144,9 +144,47 @@ fn joints_down(top: Joint) -> List<Joint> {
   joints
 }
 
+// Where a joint is: so many steps along its branch, from the joint that the branch grows on. The
+// trunk starts just above the grass.
+pub spec fn place_of(branches: Map<Number, Branch>, joint: Joint) -> Point {
+  decreases max(branches.get(joint.branch)?.born else 0, 0)
+
+  ground = Point { x: 0, y: 1 }
+  branch = branches.get(joint.branch) else return ground
+  foot = if branch.base is some(base)
+      and branches.get(base.branch) is some(parent)
+      and 0 <= parent.born < branch.born {
+    place_of(branches, base)
+  } else {
+    ground
+  }
+
+  Point {
+    x: foot.x + joint.step * branch.heading.across,
+    y: foot.y + joint.step * branch.heading.rise,
+  }
+}
+
+// Says whether a point is the branch's cell `at`, counted from its foot.
+pub spec fn is_cell_of(
+  branches: Map<Number, Branch>,
+  number: Number,
+  at: Int,
+  point: Point,
+) -> Bool {
+  branches.get(number) is some(branch)
+    and 0 <= at < cells_in(branch.heading, branch.length)
+    and point == along(place_of(branches, Joint { branch: number, step: 0 }), branch.heading, at)
+}
+
 pub fn Tree.cell_at(self, joint: Joint) -> Cell {
+  claim point_of(result) == place_of(@branches, joint)
+
   var cell = trunk_foot, top = joint
   loop {
+    invariant cell.x + place_of(@branches, top).x == place_of(@branches, joint).x
+    invariant cell.y + place_of(@branches, top).y == place_of(@branches, joint).y + 1
+
     branch = @branches[top.branch]
     cell = cell.moved(branch.heading, top.step)
     top = branch.base else return cell
@@ -155,6 +193,9 @@ pub fn Tree.cell_at(self, joint: Joint) -> Cell {
 
 // Returns the cells that a branch fills, from its foot outward.
 pub fn Tree.cells_of(self, number: Number) -> List<Cell> {
+  claim result.size == cells_in(@branches[number].heading, @branches[number].length)
+  claim every at, cell in result { is_cell_of(@branches, number, at, point_of(cell)) }
+
   branch = @branches[number]
   grid.line(@cell_at(Joint { branch: number, step: 0 }), branch.heading, branch.length)
 }
