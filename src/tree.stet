@@ -479,16 +479,28 @@ pub fn Tree.tie(edit self, number: Number, pull: Pull) {
 // A twig holds one kite.
 pub fn Tree.can_snag(self, branch: Branch) -> Bool { @is_twig(branch) and branch.snag is none }
 
+// This spells out the rule's four years, so that a change to `twig_years` can't pass unnoticed.
+pub spec fn is_free_twig(tree: Tree, number: Number) -> Bool {
+  tree.branches.get(number) is some(branch)
+    and number != trunk
+    and tree.age - branch.born < 4
+    and branch.snag is none
+}
+
+pub spec fn has_no_free_twig_at(tree: Tree, cell: Cell) -> Bool {
+  every number: Number, at: Int {
+    not (is_free_twig(tree, number) and is_cell_of(tree.branches, number, at, point_of(cell)))
+  }
+}
+
 // One of a branch's cells, counted from its foot.
 data Spot { branch: Number, at: Int }
 
 fn Tree.free_twig_at(self, cell: Cell) -> Spot? {
   claim if result is some(spot) {
-    @branches.has(spot.branch)
-      and @can_snag(@branches[spot.branch])
-      and @cells_of(spot.branch).get(spot.at) == cell
+    is_free_twig(self, spot.branch) and is_cell_of(@branches, spot.branch, spot.at, point_of(cell))
   } else {
-    every number, branch in @branches { not (@can_snag(branch) and @cells_of(number).has(cell)) }
+    has_no_free_twig_at(self, cell)
   }
 
   for number, branch in @branches {
@@ -502,31 +514,31 @@ fn Tree.free_twig_at(self, cell: Cell) -> Spot? {
 
 // Hangs the kite on the first free twig in its path, and returns that twig's number.
 pub fn Tree.fly(edit self, flight: Flight) -> Number? {
-  // A kite is caught only on a young, bare branch, at a cell that's both the branch's and the
-  // path's.
+  // A kite is caught only on a free twig, at the first cell of its path that one fills.
   claim if result is some(twig) {
-    (old @branches).get(twig) is some(branch)
-      and @age - branch.born < twig_years
-      and branch.snag is none
+    is_free_twig(old self, twig)
       and @branches.get(twig)?.snag is some(snag)
       and snag.kite == flight.kite
-      and (old self).cells_of(twig).get(snag.at) is some(cell)
-      and flight.path.has(cell)
-      and @branches[twig] == Branch { ..branch, snag }
-  }
-
-  claim every other: Number {
-    result == other or @branches.get(other) == (old @branches).get(other)
+      and @branches[twig] == Branch { ..(old @branches)[twig], snag }
+      and any flown, cell in flight.path {
+        is_cell_of(old @branches, twig, snag.at, point_of(cell))
+          and every earlier in flight.path[..flown] { has_no_free_twig_at(old self, earlier) }
+      }
   }
 
   // It gets away only if its path meets no free twig.
   claim if result is none {
-    every cell in flight.path {
-      every number, branch in @branches { not (@can_snag(branch) and @cells_of(number).has(cell)) }
-    }
+    every cell in flight.path { has_no_free_twig_at(old self, cell) }
   }
 
-  for cell in flight.path {
+  claim @buds == old @buds and @age == old @age
+  claim every other: Number {
+    result == other or @branches.get(other) == (old @branches).get(other)
+  }
+
+  for flown, cell in flight.path {
+    invariant every earlier in flight.path[..flown] { has_no_free_twig_at(old self, earlier) }
+
     spot = @free_twig_at(cell) else continue
     @branches[spot.branch].snag = Snag { kite: flight.kite, at: spot.at }
     return spot.branch

@@ -118,3 +118,12 @@ test "a kite stays on its branch through a tie" {
   tree.tie(3, :up)
   expect tree.branches[3].snag is some(snag) and tree.kite_cell(3, snag) == Cell { x: 3, y: 7 }
 }
+
+test "a shoot catches kites for four springs, and the trunk never does" {
+  var tree = Tree.sapling()
+  expect tree.fly(level_flight(:diamond, 3)) is none  // The trunk is only a year old.
+  tree.grow([Shoot { from: at(3, 3), heading: :upright, length: 2 }])
+  springs_missed = each(0..6)
+  for _ in 0..springs_missed { tree.grow([]) }
+  expect (tree.fly(level_flight(:diamond, 9)) == 4) == (springs_missed < 4)
+}
