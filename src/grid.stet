@@ -29,6 +29,24 @@ pub type Pull = left | right | up | down
 
 // Returns the heading one notch toward the pull, or none if a rope can't bend it that way.
 pub fn Heading.pulled(self, pull: Pull) -> Heading? {
+  spec notch = Int(self)
+  spec tilt = (notch - Int(Heading.upright)).abs()
+  claim (result is none) == match pull {
+    :left => self == :drooping_left
+    :right => self == :drooping_right
+    :up => self == :upright
+    :down => self is :upright | :drooping_left | :drooping_right
+  }
+
+  claim if result is some(bent) {
+    (Int(bent) - notch).abs() == 1 and match pull {
+      :left => Int(bent) < notch
+      :right => Int(bent) > notch
+      :up => (Int(bent) - Int(Heading.upright)).abs() < tilt
+      :down => (Int(bent) - Int(Heading.upright)).abs() > tilt
+    }
+  }
+
   outward = @across.sign()
   notches = match pull {
     :left => -1
@@ -48,6 +66,10 @@ pub fn Cell.moved(self, heading: Heading, steps: Int) -> Cell {
 pub spec data Point { x: Int, y: Int }
 
 pub spec fn point_of(cell: Cell) -> Point { Point { x: cell.x, y: cell.y } }
+
+pub spec fn is_in_picture(point: Point) -> Bool {
+  point.x.abs() <= half_width and 0 < point.y <= sky_height
+}
 
 pub spec fn cells_in(heading: Heading, steps: Int) -> Int {
   if heading.across.abs() == 2 { 2 * steps } else { steps }

@@ -84,6 +84,29 @@ test "a tie can't push a limb into the ground" {
   expect tree == before
 }
 
+// The sapling, with branch 3 tied down by some notches, and then a shoot on its tip.
+fn carrying(notches: Int, heading: Heading, length: Int) -> Tree {
+  var tree = Tree.sapling()
+  for _ in 0..notches { tree.tie(3, :down) }
+  tree.grow([Shoot { from: at(3, 3), heading, length }])
+  tree
+}
+
+test "a tie can carry a shoot to the edge of the picture, and no farther" {
+  (notches, heading, longest, pull, tip) = each(
+    (0, Heading.level_right, 15, Pull.down, Cell { x: 36, y: 7 }),
+    (0, Heading.level_left, 18, Pull.up, Cell { x: -36, y: 7 }),
+    (1, Heading.drooping_right, 3, Pull.down, Cell { x: 12, y: 1 }),
+    (2, Heading.upright, 15, Pull.up, Cell { x: 6, y: 22 }),
+  )
+  var fitting = carrying(notches, heading, longest)
+  fitting.tie(3, pull)
+  expect fitting.cells_of(4).last() == tip
+
+  var too_long = carrying(notches, heading, longest + 1)
+  expect too_long.tie(3, pull) fails :out_of_sky
+}
+
 test "a kite hangs where its path first meets a twig" {
   var tree = young_tree()
   expect tree.fly(level_flight(:diamond, 9)) == 6
