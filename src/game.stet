@@ -4,7 +4,9 @@ import ./grid { Pull }
 import ./kites { Flight, Kite }
 import ./storm { Break, Wind }
 import ./summer { Growth }
-import ./tree { Cut, Number, Tree, is_without_limb }
+import ./tree {
+  Cut, Number, Tree, can_tie, has_woken, is_limb, is_tied, is_without_limb, keeps_other_buds, trunk,
+}
 
 pub const last_year = 60
 pub const cuts_each_winter = 3
@@ -36,11 +38,17 @@ pub fn Game.score(self) -> Int {
 pub type Spent = no_cuts_left | no_ties_left
 
 pub fn Game.cut(edit self, number: Number) -> Cut {
+  claim succeeds == (old @cuts_left > 0 and number != trunk and (old @tree).branches.has(number))
   claim if fails {
     identical(self, old self)
   } else {
     identical(self, Game { ..old self, tree: @tree, cuts_left: old @cuts_left - 1 })
       and is_without_limb(@tree, old @tree, number)
+      and is_limb(result.fallen, old @tree, number)
+  }
+
+  claim if succeeds and (old @tree).branches[number].base is some(wound) {
+    keeps_other_buds(@tree, old @tree, number) and has_woken(@tree, old @tree, wound, result.woken)
   }
 
   if @cuts_left == 0 { fail Spent.no_cuts_left }
@@ -50,10 +58,12 @@ pub fn Game.cut(edit self, number: Number) -> Cut {
 }
 
 pub fn Game.tie(edit self, number: Number, pull: Pull) {
+  claim succeeds == (old @ties_left > 0 and can_tie(old @tree, number, pull))
   claim if fails {
     identical(self, old self)
   } else {
     identical(self, Game { ..old self, tree: @tree, ties_left: old @ties_left - 1 })
+      and is_tied(@tree, old @tree, number, pull)
   }
 
   if @ties_left == 0 { fail Spent.no_ties_left }

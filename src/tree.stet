@@ -308,6 +308,9 @@ pub type Refusal = no_such_branch | is_trunk | too_stiff | wont_bend | out_of_sk
 
 // Returns the joint that a branch grows from, if it's one that the player may work on.
 fn Tree.base_of(self, number: Number) -> Joint {
+  claim fails == (number == trunk or not @branches.has(number))
+  claim if succeeds { @branches[number].base == result }
+
   branch = @branches.get(number) else fail Refusal.no_such_branch
   branch.base else fail Refusal.is_trunk
 }
@@ -324,54 +327,51 @@ pub spec fn is_limb(fallen: Fallen, tree: Tree, root: Number) -> Bool {
 
 pub data Cut { fallen: Fallen, woken: List<Joint> }
 
+// Says that the buds on a limb went with it, and that no others came or went.
+pub spec fn keeps_other_buds(after: Tree, before: Tree, root: Number) -> Bool {
+  every joint: Joint {
+    has_bud(after.buds, joint)
+      == (has_bud(before.buds, joint) and not grows_from(before, joint.branch, root))
+  }
+}
+
+// Says that a bud below the wound is awake, and that unless they all were already, it's one of
+// `woken`. Those were asleep below the wound, and no other bud has woken or fallen asleep.
+pub spec fn has_woken(after: Tree, before: Tree, wound: Joint, woken: [Joint]) -> Bool {
+  had_sleeper = any bud in before.buds {
+    not bud.is_awake and is_below(after.branches, bud.joint, wound)
+  }
+
+  (any bud in after.buds { bud.is_awake and is_below(after.branches, bud.joint, wound) })
+    and (if had_sleeper { not woken.is_empty() })
+    and (every joint in woken {
+      is_below(after.branches, joint, wound)
+        and before.buds.has(Bud { joint, is_awake: false })
+        and after.buds.has(Bud { joint, is_awake: true })
+    })
+    and every bud in after.buds {
+      if woken.has(bud.joint) { bud.is_awake } else { before.buds.has(bud) }
+    }
+}
+
 pub fn Tree.cut(edit self, number: Number) -> Cut {
   claim fails == (number == trunk or not (old @branches).has(number))
   claim if fails { identical(self, old self) } else { is_without_limb(self, old self, number) }
   claim if succeeds { is_limb(result.fallen, old self, number) }
 
-  // The buds that it names are the only ones that wake, and none falls asleep.
-  claim if succeeds {
-    every bud in @buds {
-      if result.woken.has(bud.joint) { bud.is_awake } else { (old @buds).has(bud) }
-    }
-  }
-
-  // The buds on the limb go with it, and no others come or go.
-  claim if succeeds {
-    every joint: Joint {
-      has_bud(@buds, joint)
-        == (has_bud(old @buds, joint) and not grows_from(old self, joint.branch, number))
-    }
-  }
-
-  // A bud below the wound is awake. Unless they all were already, it's one that this cut woke.
+  claim if succeeds { keeps_other_buds(self, old self, number) }
   claim if succeeds and (old @branches)[number].base is some(wound) {
-    any bud in @buds { bud.is_awake and is_below(@branches, bud.joint, wound) }
-  }
-
-  claim if succeeds and (old @branches)[number].base is some(wound) {
-    if any bud in old @buds { not bud.is_awake and is_below(@branches, bud.joint, wound) } {
-      not result.woken.is_empty()
-    }
-  }
-
-  claim if succeeds and (old @branches)[number].base is some(wound) {
-    every joint in result.woken {
-      is_below(@branches, joint, wound)
-        and (old @buds).has(Bud { joint, is_awake: false })
-        and @buds.has(Bud { joint, is_awake: true })
-    }
+    has_woken(self, old self, wound, result.woken)
   }
 
   wound = @base_of(number)
   fallen = @remove_limb(number)
+  prove every bud in old @buds {
+    if is_below(@branches, bud.joint, wound) { @buds.has(bud) }
+  }
 
   woken = @wake_below(wound)
-
-  // If no other bud is below the wound, the lowest one on its branch is.
-  spec lowest = Joint { ..wound, step: 1 }
-  prove has_bud(@buds, lowest) and is_below(@branches, lowest, wound)
-  prove if woken.size > 0 { @buds.has(Bud { joint: woken[0], is_awake: true }) }
+  prove keeps_other_buds(self, old self, number)
   Cut { fallen, woken }
 }
 
@@ -397,6 +397,7 @@ pub spec fn is_without_limb(after: Tree, before: Tree, root: Number) -> Bool {
 
 fn Tree.remove_limb(edit self, number: Number) -> Fallen {
   proved require number != trunk
+  claim keeps_other_buds(self, old self, number)
   claim is_without_limb(self, old self, number) and is_limb(result, old self, number)
   claim every bud: Bud {
     @buds.has(bud) == ((old @buds).has(bud) and not grows_from(old self, bud.joint.branch, number))
@@ -431,26 +432,16 @@ fn Tree.wake_below(edit self, wound: Joint) -> List<Joint> {
   require @branches.has(wound.branch)
   claim identical(@branches, old @branches) and @age == old @age
   claim every joint: Joint { has_bud(@buds, joint) == has_bud(old @buds, joint) }
-  claim every bud in @buds {
-    if result.has(bud.joint) { bud.is_awake } else { (old @buds).has(bud) }
-  }
-
-  claim if result.is_empty() { @buds == old @buds }
-  claim if result.is_empty() {
-    every bud in @buds {
-      if is_below(@branches, bud.joint, wound) { bud.is_awake }
-    }
-  }
-
-  claim every joint in result {
-    is_below(@branches, joint, wound)
-      and (old @buds).has(Bud { joint, is_awake: false })
-      and @buds.has(Bud { joint, is_awake: true })
-  }
+  claim if wound.step >= 1 { has_woken(self, old self, wound, result) }
 
   sleeping = @joints_below(wound).filter(joint => @buds.has(Bud { joint, is_awake: false }))
   woken = copy sleeping.first_items(buds_woken_by_a_cut)
   @buds = @buds.map(bud => Bud { ..bud, is_awake: bud.is_awake or woken.has(bud.joint) })
+
+  // If no other bud is below the wound, the lowest one on its branch is.
+  spec lowest = Joint { ..wound, step: 1 }
+  prove has_bud(@buds, lowest) and if wound.step >= 1 { is_below(@branches, lowest, wound) }
+  prove if woken.size > 0 { @buds.has(Bud { joint: woken[0], is_awake: true }) }
   woken
 }
 
