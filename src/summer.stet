@@ -2,7 +2,9 @@
 import random { Rng }
 import ./grid { Cell, Heading }
 import ./light { Canopy }
-import ./tree { Bud, Joint, Shoot, Tree, has_bud, has_only_sprouted, total_length }
+import ./tree {
+  Bud, Joint, Shoot, Tree, has_bud, has_budded, has_only_sprouted, has_shoots, total_length,
+}
 
 pub const sugar_per_step = 10
 const shortest_shoot = 2
@@ -80,6 +82,8 @@ fn contenders(tree: Tree, canopy: Canopy) -> List<Contender> {
 
 // Returns how many steps a shoot could take before it left the picture or ran into other wood.
 fn room(taken: Set<Cell>, foot: Cell, heading: Heading) -> Int {
+  claim result <= longest_shoot
+
   for step in 1..=longest_shoot {
     for cell in grid.line(foot.moved(heading, step - 1), heading, 1) {
       if not cell.is_in_sky() or cell.y < lowest_shoot or taken.has(cell) { return step - 1 }
@@ -128,7 +132,9 @@ data Opening { joint: Joint, heading: Heading, vigor: Int, room: Int }
 // from the roots.
 fn open_buds(tree: Tree, wanted: Size, edit rng: Rng) -> List<Opening> {
   claim result.size <= wanted
-  claim every opening in result { has_bud(tree.buds, opening.joint) }
+  claim every opening in result {
+    has_bud(tree.buds, opening.joint) and opening.room <= longest_shoot
+  }
 
   canopy = Canopy(tree)
   var taken = Set.of(tree.branches.keys().flat_map(number => tree.cells_of(number)))
@@ -155,7 +161,8 @@ fn share_out(openings: [Opening], steps: Int) -> List<Shoot> {
   claim result.sum(shoot => shoot.length) <= steps
   claim result.size == openings.size
   claim every at, shoot in result {
-    shoot.from == openings[at].joint and shoot.length >= shortest_shoot
+    shoot.from == openings[at].joint
+      and shortest_shoot <= shoot.length <= max(openings[at].room, shortest_shoot)
   }
 
   var shoots = openings.map(opening => {
@@ -186,12 +193,15 @@ fn share_out(openings: [Opening], steps: Int) -> List<Shoot> {
 pub data Growth { sugar: Size, shoots: List<Shoot> }
 
 pub fn pass(edit tree: Tree, edit rng: Rng) -> Growth {
+  claim tree.age == (old tree).age + 1
   claim has_only_sprouted(tree, old tree)
+  claim has_shoots(tree, old tree, result.shoots) and has_budded(tree, old tree, result.shoots)
 
   // The new wood is paid for out of this summer's sugar.
   claim result.sugar == light.spare_sugar(old tree)
-  claim (total_length(tree.branches) - total_length((old tree).branches)) * sugar_per_step
-    <= result.sugar
+  claim (total_length(tree.branches) - total_length((old tree).branches)) * 10 <= result.sugar
+  claim 28 * result.shoots.size <= result.sugar
+  claim every shoot in result.shoots { 2 <= shoot.length <= 4 }
 
   sugar = light.spare_sugar(tree)
   openings = open_buds(tree, sugar / sugar_per_bud, edit rng)
