@@ -28,3 +28,19 @@ test "a branch holds a pull that's exactly its strength" {
   expect strength(tree, tree.branches[6]) == 12
   expect blow(edit tree, :storm).is_empty()
 }
+
+test "wood gains strength faster as it ages" {
+  var tree = Tree.sapling()
+  (years, expected) = each((0, 12), (1, 14), (2, 17), (4, 24), (10, 57), (30, 297))
+  for _ in 0..years { tree.grow([]) }
+  expect strength(tree, tree.branches[2]) == expected
+}
+
+test "half of the autumns have a breeze, a third a gale and a sixth a storm" {
+  var rng = random.new(1)
+  winds = List.filled_by(6000, _ => pick_wind(edit rng))
+  (wind, force, expected) =
+    each((Wind.breeze, 1, 3000), (Wind.gale, 2, 2000), (Wind.storm, 3, 1000))
+  expect wind.force == force
+  expect (winds.count(picked => picked == wind) - expected).abs() < 120
+}

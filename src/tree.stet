@@ -351,6 +351,7 @@ fn Tree.is_on_limb(self, number: Number, root: Number) -> Bool {
 // Returns the branch and everything that grows from it.
 pub fn Tree.limb(self, root: Number) -> List<Number> {
   claim every number: Number { result.has(number) == grows_from(self, number, root) }
+  claim result == @branches.keys().filter(number => grows_from(self, number, root))
 
   @branches.keys().filter(number => @is_on_limb(number, root))
 }
