@@ -1,11 +1,13 @@
 // Sixty years on the hill: what each winter allows, how a year passes, and the score.
 import random
-import ./grid { Pull }
+import ./grid { Cell, Pull, point_of }
 import ./kites { Flight, Kite }
 import ./storm { Break, Wind }
 import ./summer { Growth }
 import ./tree {
-  Cut, Number, Tree, can_tie, has_woken, is_limb, is_tied, is_without_limb, keeps_other_buds, trunk,
+  Cut, Joint, Number, Tree, can_tie, has_no_free_twig_at, has_same_wood, is_cell_of, is_free_twig,
+  kites_move_no_joint, place_of, has_woken, is_limb, is_tied, is_without_limb, keeps_other_buds,
+  trunk,
 }
 
 pub const last_year = 60
@@ -86,6 +88,67 @@ fn Game.weather(self) -> Weather {
 // A kite's flight, and the twig that it ended on, if any.
 pub data Pass { flight: Flight, twig: Number? }
 
+// Says that a kite that was caught hangs where its path meets what was a free twig, and that one
+// that got away met no twig that's still free.
+spec fn has_flown(after: Tree, before: Tree, pass: Pass) -> Bool {
+  if pass.twig is some(twig) {
+    is_free_twig(before, twig)
+      and after.branches.get(twig)?.snag is some(snag)
+      and snag.kite == pass.flight.kite
+      and any cell in pass.flight.path {
+        is_cell_of(before.branches, twig, snag.at, point_of(cell))
+      }
+  } else {
+    every cell in pass.flight.path { has_no_free_twig_at(after, cell) }
+  }
+}
+
+// Says that `after` is `before` with the kites that were caught, and nothing else changed.
+spec fn has_caught(after: Tree, before: Tree, passes: [Pass]) -> Bool {
+  after.age == before.age
+    and after.buds == before.buds
+    and has_same_wood(after, before)
+    and (every pass in passes { has_flown(after, before, pass) })
+    and every number, branch in after.branches {
+      before.branches.get(number) == branch or any pass in passes { pass.twig == number }
+    }
+}
+
+fn fly_kites(edit tree: Tree, flights: [Flight]) -> List<Pass> {
+  claim result.map(pass => pass.flight) == flights
+  claim has_caught(tree, old tree, result)
+
+  var passes = List<Pass>()
+  for flown, flight in flights {
+    invariant passes.map(pass => pass.flight) == flights[..flown]
+    invariant has_caught(tree, old tree, passes)
+
+    spec earlier = tree
+    passes.push(Pass { flight, twig: tree.fly(flight) })
+    prove has_same_wood(tree, earlier) and has_same_wood(tree, old tree)
+    prove every joint: Joint {
+      place_of(tree.branches, joint) == place_of(earlier.branches, joint)
+    } by {
+      kites_move_no_joint(tree, earlier, joint)
+    }
+
+    prove every joint: Joint {
+      place_of(tree.branches, joint) == place_of((old tree).branches, joint)
+    } by {
+      kites_move_no_joint(tree, old tree, joint)
+    }
+
+    prove every cell: Cell {
+      if has_no_free_twig_at(earlier, cell) { has_no_free_twig_at(tree, cell) }
+    }
+
+    prove has_flown(tree, old tree, passes[flown])
+    prove every pass in passes[..flown] { has_flown(tree, old tree, pass) }
+  }
+
+  passes
+}
+
 pub data Year {
   number: Int,
   passes: List<Pass>,
@@ -102,11 +165,11 @@ pub fn Game.pass_year(edit self) -> Year {
 
   number = @year
   weather = @weather()
-  var passes = List<Pass>()
-  for flight in weather.flights {
-    twig = @tree.fly(flight)
-    if twig is not none { @collection.push(Catch { kite: flight.kite, year: number }) }
-    passes.push(Pass { flight, twig })
+  passes = fly_kites(edit @tree, weather.flights)
+  for pass in passes {
+    if pass.twig is not none {
+      @collection.push(Catch { kite: pass.flight.kite, year: number })
+    }
   }
 
   festival_points = if kites.is_festival(number) { some(@hanging_points()) } else { none }

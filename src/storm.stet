@@ -86,11 +86,16 @@ pub spec fn is_without_breaks(after: Tree, before: Tree, breaks: [Break]) -> Boo
     }
 }
 
+// Says that something broke only if something was overloaded, and that all that's left holds.
+pub spec fn has_blown(after: Tree, before: Tree, wind: Wind, breaks: [Break]) -> Bool {
+  is_without_breaks(after, before, breaks)
+    and breaks.is_empty() == withstands(before, wind)
+    and withstands(after, wind)
+}
+
 pub fn blow(edit tree: Tree, wind: Wind) -> List<Break> {
   claim before Tree.snap(standing, number) { is_next_to_snap(standing, number, wind) }
-  claim withstands(tree, wind)
-  claim result.is_empty() == withstands(old tree, wind)
-  claim is_without_breaks(tree, old tree, result)
+  claim has_blown(tree, old tree, wind, result)
 
   var breaks = List<Break>()
   while next_to_snap(tree, wind) is some(branch) {

@@ -192,14 +192,18 @@ fn share_out(openings: [Opening], steps: Int) -> List<Shoot> {
 
 pub data Growth { sugar: Size, shoots: List<Shoot> }
 
-pub fn pass(edit tree: Tree, edit rng: Rng) -> Growth {
-  claim tree.age == (old tree).age + 1
-  claim has_only_sprouted(tree, old tree)
-  claim has_shoots(tree, old tree, result.shoots) and has_budded(tree, old tree, result.shoots)
+// Says that `after` is `before` one summer on, with new wood that the sugar paid for, at 10 a step.
+pub spec fn has_grown(after: Tree, before: Tree, growth: Growth) -> Bool {
+  after.age == before.age + 1
+    and has_only_sprouted(after, before)
+    and has_shoots(after, before, growth.shoots)
+    and has_budded(after, before, growth.shoots)
+    and 10 * (total_length(after.branches) - total_length(before.branches)) <= growth.sugar
+}
 
-  // The new wood is paid for out of this summer's sugar.
+pub fn pass(edit tree: Tree, edit rng: Rng) -> Growth {
+  claim has_grown(tree, old tree, result)
   claim result.sugar == light.spare_sugar(old tree)
-  claim (total_length(tree.branches) - total_length((old tree).branches)) * 10 <= result.sugar
   claim 28 * result.shoots.size <= result.sugar
   claim every shoot in result.shoots { 2 <= shoot.length <= 4 }
 

@@ -184,6 +184,25 @@ pub spec fn is_cell_of(
     and point == along(place_of(branches, Joint { branch: number, step: 0 }), branch.heading, at)
 }
 
+// Says that two trees have the same branches, apart from what hangs on them.
+pub spec fn has_same_wood(one: Tree, other: Tree) -> Bool {
+  every number: Number {
+    match (one.branches.get(number), other.branches.get(number)) {
+      (none, none) => true
+      (some(a), some(b)) => a == Branch { ..b, snag: a.snag }
+      else => false
+    }
+  }
+}
+
+pub proof fn kites_move_no_joint(one: Tree, other: Tree, joint: Joint) {
+  require has_same_wood(one, other)
+  claim place_of(one.branches, joint) == place_of(other.branches, joint)
+  decreases one.branches.get(joint.branch)?.born else 0
+
+  if one.branches.get(joint.branch)?.base is some(base) { kites_move_no_joint(one, other, base) }
+}
+
 pub fn Tree.cell_at(self, joint: Joint) -> Cell {
   claim point_of(result) == place_of(@branches, joint)
 
