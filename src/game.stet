@@ -2,12 +2,13 @@
 import random
 import ./grid { Cell, Pull, point_of }
 import ./kites { Flight, Kite }
-import ./storm { Break, Wind }
-import ./summer { Growth }
+import ./light
+import ./storm { Break, Wind, has_blown }
+import ./summer { Growth, has_grown }
 import ./tree {
-  Cut, Joint, Number, Tree, can_tie, has_no_free_twig_at, has_same_wood, is_cell_of, is_free_twig,
-  kites_move_no_joint, place_of, has_woken, is_limb, is_tied, is_without_limb, keeps_other_buds,
-  trunk,
+  Cut, Joint, Number, Tree, can_tie, has_bud, has_no_free_twig_at, has_same_wood, has_woken,
+  is_cell_of, is_free_twig, is_limb, is_tied, is_without_limb, keeps_other_buds,
+  kites_move_no_joint, place_of, trunk,
 }
 
 pub const last_year = 60
@@ -26,12 +27,18 @@ pub type Game {
   pub readonly collection: List<Catch> = [],  // every kite ever caught, even if it's since fallen
   pub readonly festival_points: Int = 0,
 }
-  claim 1 <= @year <= last_year + 1
-  claim 0 <= @cuts_left <= cuts_each_winter and 0 <= @ties_left <= ties_each_winter
+  // Claims spell out the rules' numbers, so that a change to a constant can't pass unnoticed.
+  claim 1 <= @year <= 61
+  claim @tree.age == @year  // The tree has had one summer for each year.
+  claim 0 <= @cuts_left <= 3 and 0 <= @ties_left <= 2
 
 pub fn Game.new(seed: Int) -> Game { Game { seed } }
 
-pub fn Game.is_over(self) -> Bool { @year > last_year }
+pub fn Game.is_over(self) -> Bool {
+  claim result == (@year == 61)
+
+  @year > last_year
+}
 
 pub fn Game.score(self) -> Int {
   @collection.sum(caught => caught.kite.kind.points) + @festival_points
@@ -76,12 +83,14 @@ pub fn Game.tie(edit self, number: Number, pull: Pull) {
 data Weather { flights: List<Flight>, wind: Wind }
 
 // The weather has its own random numbers, so that nothing the player does can change it.
-fn Game.weather(self) -> Weather {
-  var rng = random.stream(@seed, 2 * @year)
-  flights = kites.lost_in(@year, edit rng)
+fn weather_in(year: Int, seed: Int) -> Weather {
+  claim if year % 10 == 0 { result.wind == :breeze }
+
+  var rng = random.stream(seed, 2 * year)
+  flights = kites.lost_in(year, edit rng)
   Weather {
     flights,
-    wind: if kites.is_festival(@year) { :breeze } else { storm.pick_wind(edit rng) },
+    wind: if kites.is_festival(year) { :breeze } else { storm.pick_wind(edit rng) },
   }
 }
 
@@ -149,6 +158,20 @@ fn fly_kites(edit tree: Tree, flights: [Flight]) -> List<Pass> {
   passes
 }
 
+fn catches(passes: [Pass], year: Int) -> List<Catch> {
+  claim result.sum(caught => caught.kite.kind.points) == points_caught(passes)
+
+  passes.filter(pass => pass.twig is not none).map(pass => Catch { kite: pass.flight.kite, year })
+}
+
+spec fn points_caught(passes: [Pass]) -> Int {
+  passes.sum(pass => if pass.twig is none { 0 } else { pass.flight.kite.kind.points })
+}
+
+spec fn points_on(tree: Tree) -> Int {
+  tree.branches.filter_map((_, branch) => branch.snag?.kite).sum(kite => kite.kind.points)
+}
+
 pub data Year {
   number: Int,
   passes: List<Pass>,
@@ -161,16 +184,39 @@ pub data Year {
 // Ends the winter, and plays out the spring's kites, the summer's growth and the autumn's wind.
 pub fn Game.pass_year(edit self) -> Year {
   require not @is_over()
-  claim @year == old @year + 1
+  claim @year == old @year + 1 and result.number == old @year and @seed == old @seed
+  claim @cuts_left == 3 and @ties_left == 2
+
+  // The kites and the wind are the ones that the seed gives for this year.
+  claim result.passes.map(pass => pass.flight) == weather_in(old @year, @seed).flights
+  claim result.wind == weather_in(old @year, @seed).wind
+
+  // The tree has one spring, one summer and one autumn, as the result tells them, and nothing else
+  // happens to it. The kites that hang on it in spring count for both the sugar and the festival.
+  claim any in_spring: Tree, in_summer: Tree {
+    has_caught(in_spring, old @tree, result.passes)
+      and has_grown(in_summer, in_spring, result.growth)
+      and has_blown(@tree, in_summer, result.wind, result.breaks)
+      and result.growth.sugar == light.spare_sugar(in_spring)
+      and (result.festival_points else 0)
+        == if old @year % 10 == 0 { points_on(in_spring) } else { 0 }
+  }
+
+  // No branch appears except from a bud that the tree had in winter.
+  claim every number, branch in @tree.branches {
+    (old @tree).branches.has(number)
+      or (branch.base is some(base) and has_bud((old @tree).buds, base))
+  }
+
+  claim (result.festival_points is not none) == (old @year % 10 == 0)
+  claim @collection == old @collection + catches(result.passes, old @year)
+  claim @score()
+    == (old self).score() + points_caught(result.passes) + (result.festival_points else 0)
 
   number = @year
-  weather = @weather()
+  weather = weather_in(number, @seed)
   passes = fly_kites(edit @tree, weather.flights)
-  for pass in passes {
-    if pass.twig is not none {
-      @collection.push(Catch { kite: pass.flight.kite, year: number })
-    }
-  }
+  @collection.append(catches(passes, number))
 
   festival_points = if kites.is_festival(number) { some(@hanging_points()) } else { none }
   @festival_points += festival_points else 0
@@ -186,7 +232,11 @@ pub fn Game.pass_year(edit self) -> Year {
 }
 
 // What the kites on the tree would score again at a festival.
-pub fn Game.hanging_points(self) -> Int { @tree.kites().sum(kite => kite.kind.points) }
+pub fn Game.hanging_points(self) -> Int {
+  claim result == points_on(@tree)
+
+  @tree.kites().sum(kite => kite.kind.points)
+}
 
 // Returns the year as it would go if the player did nothing more.
 pub fn Game.forecast(self) -> Year {

@@ -8,7 +8,7 @@ fn idle_game(seed: Int, years: Int) -> Game {
 }
 
 test "a winter allows three cuts and two ties, and the next one allows them again" {
-  var game = Game { ..Game(1), tree: young_tree() }
+  var game = Game { ..Game(1), year: 3, tree: young_tree() }
   for number in [4, 5, 3] { _ = game.cut(number) }
   game.tie(2, :left)
   game.tie(2, :right)
@@ -41,6 +41,16 @@ test "the same kites and winds come, whatever the player does" {
     expect one.wind == other.wind
     expect one.passes.map(pass => pass.flight) == other.passes.map(pass => pass.flight)
   }
+}
+
+test "a festival's wind is a breeze, and the other years have every wind" {
+  var winds = Set<Wind>()
+  for seed in 0..20 {
+    expect [10, 20, 30, 40, 50, 60].all(year => weather_in(year, seed).wind == :breeze)
+    winds.add(weather_in(37, seed).wind)
+  }
+
+  expect winds == Set.of(Wind.all)
 }
 
 test "a kite scores when it's caught, and again at each festival that it's hanging for" {
