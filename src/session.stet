@@ -12,6 +12,8 @@ pub type Session {
   earlier: List<Game> = [],  // the game before each of this winter's moves
   has_quit: Bool = false,
 }
+  // Undo can't reach another year.
+  claim every game in @earlier { game.year == @game.year and game.seed == @game.seed }
 
 pub fn Session.new(seed: Int) -> Session { Session { game: Game(seed) } }
 
@@ -54,6 +56,10 @@ table explain_refusal(refusal: Refusal) -> Str {
 }
 
 fn Session.obey(edit self, command: Command) -> List<Text> {
+  claim if fails or command is :look | :map | :kites | :help { identical(self, old self) }
+  claim @game.year
+    == if command is :next(years) { min(old @game.year + years, 61) } else { old @game.year }
+
   match command {
     :cut(number) => @cut(number)
     :tie(number, pull) => @tie(number, pull)
@@ -71,6 +77,12 @@ fn Session.obey(edit self, command: Command) -> List<Text> {
 }
 
 fn Session.cut(edit self, number: Number) -> List<Text> {
+  claim if fails {
+    identical(self, old self)
+  } else {
+    identical(@earlier, old @earlier + [old @game])
+  }
+
   before = copy @game
   done = @game.cut(number)
   @earlier.push(before)
@@ -78,6 +90,12 @@ fn Session.cut(edit self, number: Number) -> List<Text> {
 }
 
 fn Session.tie(edit self, number: Number, pull: Pull) -> List<Text> {
+  claim if fails {
+    identical(self, old self)
+  } else {
+    identical(@earlier, old @earlier + [old @game])
+  }
+
   before = copy @game
   @game.tie(number, pull)
   @earlier.push(before)
@@ -85,14 +103,24 @@ fn Session.tie(edit self, number: Number, pull: Pull) -> List<Text> {
 }
 
 fn Session.undo(edit self) -> List<Text> {
+  claim if (old @earlier).is_empty() {
+    identical(self, old self)
+  } else {
+    identical(@earlier + [@game], old @earlier)
+  }
+
   @game = @earlier.pop() else return ["There's nothing to undo this winter."]
   report.after_move(["You think better of it."], @game)
 }
 
 fn Session.pass(edit self, years: Years) -> List<Text> {
+  claim @game.year == min(old @game.year + years, 61)
+
   @earlier.clear()
   var lines = List<Text>()
-  for _ in 0..years {
+  for passed in 0..years {
+    invariant @game.year == old @game.year + passed and @earlier.is_empty()
+
     lines.append(report.year(@game.pass_year()))
     if @game.is_over() { return lines }
   }
