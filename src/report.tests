@@ -1,4 +1,4 @@
-import ./samples { at, level_flight, young_tree }
+import ./samples { at, level_flight, winters, young_tree }
 
 test "the list gives each branch's number, parent, age, height and kite, down the columns" {
   var tree = young_tree()
@@ -35,4 +35,122 @@ test "every page of a game fits an 80-column terminal" {
   }
 
   expect (ending(game) + collection(game)).all(line => line.size < 80)
+}
+
+// Returns the lines as one text, with a single space between words.
+fn unwrapped(lines: [Text]) -> Text { lines.join(" ").words().map(word => copy word).join(" ") }
+
+// Returns the number that follows each occurrence of some words.
+fn numbers_after(text: Str, words: Str) -> List<Int> {
+  text.split_text(words).list()[1..].map(rest => {
+    digits = rest[..rest.skip(0, ascii_set("0123456789,"))].replace(",", "")
+    digits.to_int() else panic("no number follows {words}")
+  })
+}
+
+test "the forecast names the twig that each kite then hangs on, and every branch that snaps" {
+  var caught = 0, most_breaks = 0
+  for seed in 0..8 {
+    for game in winters(seed) {
+      lines = forecast(game)[1..]
+      var later = copy game
+      past = later.pass_year()
+      for at, pass in past.passes {
+        kite = pass.flight.kite
+        expect lines[at].starts_with("  {"abcd"[at..at + 1]}: {kite.title()} ({kite.kind.points} ")
+        expect numbers_after(lines[at], "snags on twig ").first() == pass.twig
+        expect lines[at].ends_with("gets away.") == (pass.twig is none)
+        if pass.twig is not none { caught += 1 }
+      }
+
+      summer_line = lines[past.passes.size]
+      expect numbers_after(summer_line, "Summer's ") == [past.growth.sugar]
+      expect (numbers_after(summer_line, " grows ").first() else 0) == past.growth.shoots.size
+
+      autumn = lines[past.passes.size + 1..]
+      expect autumn.all(line => line.starts_with("  Autumn's {past.wind.name} "))
+      text = unwrapped(autumn)
+      expect text.contains("does no harm") == past.breaks.is_empty()
+      expect numbers_after(text, "SNAPS branch ") == past.breaks.map(broken => broken.branch)
+      expect numbers_after(text, "taking ").sum()
+        == game.tree.branches.size + past.growth.shoots.size - later.tree.branches.size
+      expect numbers_after(text, " and ").sum()
+        == game.tree.kites().size + unwrapped(lines).count("snags") - later.tree.kites().size
+      most_breaks = max(most_breaks, past.breaks.size)
+    }
+  }
+
+  expect caught > 100 and most_breaks >= 2
+}
+
+test "a year's story tells its catches, its breaks, and no more sugar spent than there was" {
+  for game in winters(each(0..8)) {
+    var later = copy game
+    past = later.pass_year()
+    story = unwrapped(year(past))
+    expect story.starts_with("Year {game.year}: ")
+
+    twigs = past.passes.filter_map(pass => pass.twig)
+    expect numbers_after(story, " on twig ") == twigs
+    expect story.contains("Every kite got away.") == twigs.is_empty()
+    expect later.collection[game.collection.size..].all(new => story.contains(new.kite.title()))
+    expect numbers_after(story, "A {past.wind.name} snapped branch ")
+      == past.breaks.map(broken => broken.branch)
+
+    shoots = past.growth.shoots
+    spent = 10 * shoots.sum(shoot => shoot.length)
+    expect spent <= past.growth.sugar
+    expect story.contains("No bud opened.") == shoots.is_empty()
+    if not shoots.is_empty() {
+      count = shoots.size.with_noun("shoot", "shoots")
+      expect story.contains(" {count} grew on {spent} of {past.growth.sugar} sugar.")
+    }
+  }
+}
+
+test "each score that's shown is the sum of the points in the stories so far" {
+  var told = 0, at_festivals = 0
+  for game in winters(each(0..4)) {
+    expect numbers_after(unwrapped(winter(game)), "Winter of year {game.year} of 60 == ") == [told]
+
+    var later = copy game
+    story = unwrapped(year(later.pass_year()))
+    prizes = numbers_after(story, "The festival crowd gave ")
+    expect prizes.size == if game.year % 10 == 0 { 1 } else { 0 }
+    at_festivals += prizes.sum()
+    told += numbers_after(story, "(+").sum() + prizes.sum()
+
+    last_page = unwrapped(ending(later))
+    expect numbers_after(last_page, "== After ") == [game.year]
+    expect numbers_after(last_page, "Final score: ") == [told]
+    expect last_page.ends_with(verdict(told)) == (game.year == 60)
+  }
+
+  expect at_festivals > 0
+}
+
+test "the town's verdict changes at 600, 900 and 1,200 points" {
+  scores = List.filled_by(2000, at => at + 1)
+  expect scores.filter(score => verdict(score) != verdict(score - 1)) == [600, 900, 1200]
+}
+
+test "the festival notice looks ahead to the next one" {
+  expect festival_notice(each(1, 9))
+    == "The festival is in year 10, and its dragon flies at height 12."
+  expect festival_notice(10) == "The festival is this spring, and its dragon flies at height 12."
+  expect festival_notice(51) == "The festival is in year 60, and its dragon flies at height 21."
+}
+
+test "the collection keeps a kite that has fallen, but doesn't count it as hanging" {
+  var game = Game(7)
+  expect collection(game) == ["Collection: no kites yet."]
+  for _ in 0..3 { _ = game.pass_year() }
+  expect collection(game) == [
+    "  Year 1   <> Lotte's silver diamond (2)",
+    "  Year 2   [] Rosa's striped box (6)",  // A gale took this one.
+    "  Year 3   [] Edith's silver box (6)",
+    "  Year 3   <> Tilda's violet diamond (2)",
+    "Collection: 2 diamond and 2 box. Still hanging: 3, worth 10 points at a",
+    "  festival.",
+  ]
 }

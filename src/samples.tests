@@ -1,6 +1,7 @@
-// Trees and kites for the other modules' tests.
+// Trees, kites and games for the other modules' tests.
 import random
-import ./grid { Cell }
+import ./game { Game }
+import ./grid { Cell, Pull }
 import ./kites { Flight, Kind, Kite }
 import ./summer
 import ./tree { Joint, Shoot, Tree }
@@ -36,4 +37,21 @@ pub fn wild_tree(seed: Int, years: Int) -> Tree {
 pub fn level_flight(kind: Kind, height: Int) -> Flight {
   path = List.filled_by(73, at => Cell { x: at - 36, y: height })
   Flight { kite: Kite { kind, color: :red, owner: "Ada" }, path }
+}
+
+// Plays a whole game with random cuts and ties, and returns it as each winter ends.
+pub fn winters(seed: Int) -> List<Game> {
+  var game = Game(seed), rng = random.new(seed), ended = List<Game>()
+  while not game.is_over() {
+    numbers = game.tree.branches.keys()
+    if rng.below(3) == 0 {
+      _ = game.cut(numbers[rng.below(numbers.size)]) catch _ {}
+    }
+
+    game.tie(numbers[rng.below(numbers.size)], Pull.all[rng.below(4)]) catch _ {}
+    ended.push(game)
+    _ = game.pass_year()
+  }
+
+  ended
 }
