@@ -1,5 +1,5 @@
 import random
-import ./samples { wild_tree, young_tree }
+import ./samples { wild_tree, winters, young_tree }
 
 fn vigor_at(tree: Tree, joint: Joint) -> Int? {
   contenders(tree, Canopy(tree)).first_where(bud => bud.joint == joint)?.vigor
@@ -75,4 +75,35 @@ test "a trunk that storms have stripped, with nothing left to cut, sprouts by it
 test "a tree takes decades to reach the top of the sky" {
   tree = wild_tree(each(0..10), 20)
   expect tree.branches.all((number, _) => tree.cells_of(number).all(cell => cell.y <= 15))
+}
+
+// Counts the steps from the ground to a joint.
+fn steps_to(tree: Tree, joint: Joint) -> Int {
+  joint.step + if tree.branches[joint.branch].base is some(base) { steps_to(tree, base) } else { 0 }
+}
+
+test "on a tree that's cut and tied, each shoot has its own bud, clear air and sap that reaches" {
+  for game in winters(each(0..8)) {
+    var tree = copy game.tree, rng = random.new(game.year)
+    shoots = pass(edit tree, edit rng).shoots
+    expect Set.of(shoots.map(shoot => shoot.from)).size == shoots.size
+
+    var taken = Set.of(game.tree.branches.keys().flat_map(number => tree.cells_of(number)))
+    for shoot in shoots {
+      expect steps_to(tree, shoot.from) + shoot.length <= 9 + game.year / 4
+      expect shoot.heading.rise >= 0
+      for cell in grid.line(tree.cell_at(shoot.from), shoot.heading, shoot.length) {
+        expect cell.is_in_sky() and cell.y >= 3 and not taken.has(cell)
+        taken.add(cell)
+      }
+    }
+  }
+}
+
+test "a woken bud pulls harder than any sleeping one could, for one summer only" {
+  var tree = young_tree()
+  woken = tree.cut(4).woken
+  expect woken.all(joint => (vigor_at(tree, joint) else 0) > light.full_light)
+  tree.grow([])
+  expect woken.all(joint => (vigor_at(tree, joint) else 0) < light.full_light)
 }
