@@ -110,10 +110,12 @@ pub fn map(tree: Tree) -> List<Text> {
   for number, _ in tree.branches {
     label = "{number}"
 
-    // A label needs a gap on each side, or it would run into the next one.
+    // A label needs a gap on each side, or it would run into the next one. And if the picture's
+    // edge cut it short, it would read as another branch's number.
     cells = tree.cells_of(number)
     spot = cells.last_where(cell => {
-      not labeled.any(near => near.y == cell.y and -1 <= near.x - cell.x <= label.size)
+      cell.x + label.size - 1 <= half_width
+        and not labeled.any(near => near.y == cell.y and -1 <= near.x - cell.x <= label.size)
     }) else continue
 
     canvas.write(spot, label)

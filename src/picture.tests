@@ -1,4 +1,5 @@
-import ./samples { level_flight, young_tree }
+import ./samples { at, level_flight, winters, young_tree }
+import ./tree { Shoot }
 
 test "the sapling is two twigs on a trunk, on a bare hill" {
   expect silhouette(Tree.sapling(), []) == [
@@ -45,4 +46,44 @@ test "the map writes each branch's number on it" {
     `                                      \ /`,
     ` 4                                     1`,
   ]
+}
+
+// Returns the numbers on the map, each with the cell of its first digit.
+fn labels(tree: Tree) -> List<(Int, Cell)> {
+  var found = List<(Int, Cell)>()
+  rows = map(tree)
+  for down, row in rows {
+    for column in 3..row.size {
+      if not row[column].is_digit() or row[column - 1].is_digit() { continue }
+      digits = row[column..row.skip(column, ascii_set("0123456789"))]
+      cell = Cell { x: column - 39, y: rows.size - 1 - down }
+      found.push((digits.to_int() else panic("not a number"), cell))
+    }
+  }
+
+  found
+}
+
+fn is_on_its_branch(tree: Tree, number: Int, cell: Cell) -> Bool {
+  tree.branches.has(number) and tree.cells_of(number).has(cell)
+}
+
+test "every number on the map is on the branch that it names, and few are left out" {
+  for game in winters(each(0..4)) {
+    shown = labels(game.tree)
+    expect shown.all(((number, cell)) => is_on_its_branch(game.tree, number, cell))
+    expect 10 * shown.size >= 9 * game.tree.branches.size
+  }
+}
+
+test "a number at the right edge of the map keeps all its digits" {
+  var tree = Tree.sapling()
+  tree.grow([Shoot { from: at(1, 3), heading: :level_right, length: 2 }])
+  for tip in 4..12 {
+    tree.grow([Shoot { from: at(tip, 2), heading: :level_right, length: 2 }])
+  }
+
+  expect tree.cells_of(12).last() == Cell { x: 36, y: 4 }
+  expect labels(tree).all(((number, cell)) => is_on_its_branch(tree, number, cell))
+  expect labels(tree).any(((number, _)) => number == 12)
 }
