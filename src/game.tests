@@ -1,4 +1,4 @@
-import ./samples { young_tree }
+import ./samples { winters, young_tree }
 import ./tree { Refusal }
 
 fn idle_game(seed: Int, years: Int) -> Game {
@@ -114,4 +114,13 @@ test "a player who heeds the forecast catches far more than one who does nothing
   }
 
   expect 2 * tended > 3 * neglected
+}
+
+// Every number that's tuned for balance shows up here. If you retune the game on purpose, put in
+// the new totals, and know that players' old seeds will then play differently.
+test "a seed plays the same game as it always has" {
+  games = List.filled_by(8, seed => winters(seed))
+  expect games.map(years => years[59].score()) == [267, 440, 220, 294, 428, 515, 341, 364]
+  expect games.map(years => years.sum(game => game.tree.wood()))
+    == [1575, 2152, 1341, 1913, 3495, 3168, 2219, 2160]
 }

@@ -94,3 +94,54 @@ test "the year goes as the forecast said" {
   promised = game.forecast()
   expect game.pass_year() == promised
 }
+
+test "after any moves, undo walks back through the winter, and the allowance shown is what's left" (
+  seed: Int,
+  moves: List<Move>,
+) {
+  var session = Session(seed), made = List<(Game, Str)>()
+  for move in moves {
+    if move is :noise(_) { continue }
+    before = copy session.game
+    reply = session.answer(move.line())
+    if session.is_finished() { return }
+    if reply.any(line => line.starts_with("You cut")) {
+      made.push((before, "cut"))
+    } else if reply.any(line => line.starts_with("You tie")) {
+      made.push((before, "tie"))
+    } else if move is :undo and made.pop() is some((earlier, _)) {
+      expect session.game == earlier
+    } else if move is :wait(years) and years > 0 {
+      made.clear()
+    } else {
+      expect session.game == before
+      continue
+    }
+
+    cuts = (3 - made.count(((_, kind)) => kind == "cut")).with_noun("cut", "cuts")
+    ties = (2 - made.count(((_, kind)) => kind == "tie")).with_noun("tie", "ties")
+    expect reply.last() == "You have {cuts} and {ties} left this winter."
+  }
+}
+
+test "each other refusal has its own words" {
+  (moves, line, reason) = each(
+    ("next 10", "tie 2 down", "That wood is too old to bend."),
+    ("tie 3 up", "tie 3 up", "That branch won't bend that way."),
+    ("next 9,cut 10,cut 9,cut 6", "cut 7", "You have no cuts left this winter."),
+  )
+  var session = Session(7)
+  for move in moves.split(',') { _ = session.answer(move) }
+  expect session.answer(line) == [reason]
+}
+
+test "a move, or its undoing, shows the picture and the forecast of the tree as it now is" {
+  var session = after(["next 5", "tie 3 down"])
+  stale = report.winter(session.game).join("\n")
+  reply = session.answer(each("cut 3", "tie 3 up", "undo")).join("\n")
+  page = report.winter(session.game).join("\n")
+
+  drawing = reply.cut_text("\nYou ").0
+  expect page.contains(drawing) and not stale.contains(drawing)
+  expect reply.cut_text("If you do nothing more:").1 is some(forecast) and page.ends_with(forecast)
+}
