@@ -87,3 +87,14 @@ test "a number at the right edge of the map keeps all its digits" {
   expect labels(tree).all(((number, cell)) => is_on_its_branch(tree, number, cell))
   expect labels(tree).any(((number, _)) => number == 12)
 }
+
+test "the picture and the map reach from the grass to the top corners of the sky" {
+  var tree = Tree.sapling()
+  tree.grow([
+    Shoot { from: at(1, 3), heading: :slanting_left, length: 18 },
+    Shoot { from: at(1, 3), heading: :slanting_right, length: 18 },
+  ])
+  expect silhouette(tree, [])[0] == "22 **{" ".repeat(69)}**"
+  expect map(tree)[0] == `22 4_` + " ".repeat(69) + "_5"
+  expect map(tree).size == 23 and map(tree).last() == silhouette(tree, []).last()
+}

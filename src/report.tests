@@ -154,3 +154,25 @@ test "the collection keeps a kite that has fallen, but doesn't count it as hangi
     "  festival.",
   ]
 }
+
+// Says whether the page has these lines, one after another.
+fn shows(page: [Text], part: [Text]) -> Bool {
+  not part.is_empty() and page.join("\n").contains(part.join("\n"))
+}
+
+test "each winter shows the silhouette, every numbered branch, the collection and the forecast" {
+  for game in winters(each(0..2)) {
+    page = winter(game)
+    expect shows(page, picture.silhouette(game.tree, game.forecast().passes))
+    expect game.tree.branches.all((number, _) => {
+      shows(page, [branch_entry(game.tree, number).trim_end()])
+    })
+
+    expect shows(page, collection_summary(game)) and shows(page, forecast(game))
+    expect page.has(festival_notice(game.year)) and page.has(allowance(game))
+
+    last_page = ending(game)
+    expect shows(last_page, picture.silhouette(game.tree, []))
+    expect shows(last_page, collection_summary(game))
+  }
+}

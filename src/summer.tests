@@ -66,6 +66,10 @@ test "tying a tip down loosens its hold on the buds below" {
   expect suppression(tree)[Joint { branch: 3, step: 2 }] == 30
 }
 
+test "the lower a tip points, on either side, the weaker its hold" {
+  expect Heading.all.map(heading => dominance(heading)) == [10, 30, 60, 90, 120, 90, 60, 30, 10]
+}
+
 test "a trunk that storms have stripped, with nothing left to cut, sprouts by itself" {
   var tree = wild_tree(0, each(0, 10, 59)), rng = random.new(0)
   while tree.branches.keys().last() is some(number) and number != 1 { _ = tree.snap(number) }
