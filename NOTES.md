@@ -29,14 +29,16 @@
 - A shoot is 2 to 4 steps long, at 10 sugar a step, and one bud opens for each 28 sugar. Even a woken
   bud stays shut if it's hemmed in, or if stronger buds take the sugar.
 - Sugar comes from the roots, and from leaves on twigs and on the ends of limbs. All wood costs
-  upkeep, and sugar that isn't spent is lost.
+  upkeep, at 1 sugar for every 2 steps, and sugar that isn't spent is lost.
 - The roots lift sap one step farther every four years, which limits how far out shoots can grow.
 - Buds sleep more deeply as they and the tree age, so an uncut tree stops growing. A tree with
   little wood left sprouts by itself.
 - Three kites fly each spring, higher as the years go by, and a dragon as well in a festival year.
   The kites and the wind depend on the seed alone.
 - A branch snaps if the drag of the kites that it carries, times the wind's force, is more than its
-  strength, which grows with age. The youngest goes first. A festival year's wind is a breeze.
-- `map` leaves out a number that it has no room for. The list of branches has them all.
+  strength, which is 12 + 2 × age + age² / 4. The youngest goes first.
+- Half of the autumns have a breeze (force 1), a third a gale (2) and a sixth a storm (3). A festival
+  year's wind is always a breeze.
+- `map` leaves out a number that it has no room to write in full. The list of branches has them all.
 - The number of a branch that's gone is given to a later shoot.
 - A blank line does nothing, and the end of the input is the same as `quit`.

@@ -25,23 +25,48 @@ festival, every tenth year, if it's still hanging. But it shades the leaves, and
 pulls on it. A tree that's left alone scores about 450, and one that's well planned can pass 1,200.
 
 ## What's proved
+**Moves**
 - A cut removes the named branch and everything that grows from it, with their buds and kites. Every
-  other branch and kite stays as it was. A cut on the tree fails only for the trunk or a missing branch.
+  other branch and kite stays as it was, and no other bud comes or goes.
 - After a cut, a bud between the wound and the ground is awake. If any there were asleep, the cut
-  woke at least one.
-- Each summer's shoots come from buds that the tree already had, and the new wood costs no more than
-  that summer's sugar. Working out the sugar from light, and which buds get it, is only tested.
-- A kite is caught only at a cell of its path that a young, empty branch fills, and gets away only if
-  it meets no free twig. Working out which cells a branch fills is only tested.
+  woke at least one, and it woke none elsewhere. That it wakes the nearest two is only tested.
+- A tie turns one branch one notch the way that it's pulled, and changes no other branch, bud or
+  kite. That branch and all that it carries end up above the ground and inside the picture.
+- While the winter's three cuts last, any branch but the trunk can be cut. While its two ties last,
+  any branch but the trunk can be tied if it's under ten years old, bends that way and has room.
+  Every other cut or tie is refused, and changes nothing. One that's made uses up one of the
+  allowance, and `undo` puts back the game as it was before it, but never reaches an earlier year.
+
+**Years**
+- A year is one spring, one summer and one autumn, and nothing else happens to the tree in it. The
+  game is over after exactly sixty.
+- A kite is caught only on a free twig, at the first cell of its path that one fills, and gets away
+  only if it meets none. This includes working out which cells each branch fills.
+- Each shoot comes from a bud that the tree had that winter, and is 2 to 4 steps long. The new wood
+  costs no more than that summer's sugar. No bud appears on old wood, or stays awake past the summer.
+  Working out the sugar from light, and which buds get it, is only tested.
+- The wind snaps only a branch that can't hold its kites, the youngest first, and leaves none that
+  can't. It takes just those limbs, and wakes no buds.
+- The kites and the wind depend only on the seed and the year, and a festival's wind is a breeze.
+  Which kites fly, their paths, and how often each wind blows are only tested.
+- A year adds to the score the points of the kites that it caught, and in every tenth year, those of
+  all the kites that hang on the tree that spring.
 - Every branch but the trunk grows from a joint of older wood that's still on the tree.
-- A tie changes the heading of one branch, and no other branch, bud or kite.
-- A cut or a tie that's refused changes nothing, one that's made uses up one of the winter's
-  allowance, and a game never runs past sixty years.
+
+The proofs stop at the game's state: they don't cover reading a line, or the words that are printed.
+They take as given the tables of headings, of kites' points and drag, and of the winds' force. They're
+about calls that return, so it isn't proved that the game can't crash or hang. Indexes and arithmetic
+are checked as it runs.
 
 ## What's only tested
-The kites' paths, the wind, the score, the forecast, undo, reading commands, and all that's printed.
-Random games check that kites snag just where the picture shows twigs. It isn't proved that the game
-can't crash: indexes and arithmetic are checked as it runs.
+Besides those named above: reading commands, the forecast, the list of kites in the collection, and
+all that's printed. Most of these tests play whole games with random cuts and ties.
+- The forecast and each year's story are compared with what then happens, and the score that's shown
+  with the sum of the points in the stories.
+- Kites snag just where the picture shows twigs, and each number on the map is on its own branch.
+- The sugar matches a slow model. Each shoot has its own bud, and grows into clear air in the picture.
+- The numbers that are tuned for balance are pinned by the totals of eight games, in src/game.tests.
+  Those have to be renewed if the game is retuned.
 
 ## The code
 src/tree.stet holds the tree and the rules about its shape. light, summer, kites and storm are the
