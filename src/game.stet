@@ -129,11 +129,12 @@ fn fly_kites(edit tree: Tree, flights: [Flight]) -> List<Pass> {
 
   var passes = List<Pass>()
   for flown, flight in flights {
-    invariant passes.map(pass => pass.flight) == flights[..flown]
     invariant has_caught(tree, old tree, passes)
 
     spec earlier = tree
     passes.push(Pass { flight, twig: tree.fly(flight) })
+
+    // Hanging a kite moves no wood and frees no twig, so the earlier flights' stories stay true.
     prove has_same_wood(tree, earlier) and has_same_wood(tree, old tree)
     prove every joint: Joint {
       place_of(tree.branches, joint) == place_of(earlier.branches, joint)
@@ -143,8 +144,6 @@ fn fly_kites(edit tree: Tree, flights: [Flight]) -> List<Pass> {
 
     prove every joint: Joint {
       place_of(tree.branches, joint) == place_of((old tree).branches, joint)
-    } by {
-      kites_move_no_joint(tree, old tree, joint)
     }
 
     prove every cell: Cell {

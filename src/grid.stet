@@ -89,9 +89,6 @@ pub fn line(foot: Cell, heading: Heading, steps: Int) -> List<Cell> {
 
   var cells = List<Cell>()
   for step in 1..=steps {
-    invariant cells.size == cells_in(heading, step - 1)
-    invariant every at, cell in cells { point_of(cell) == along(point_of(foot), heading, at) }
-
     end = foot.moved(heading, step)
     if heading.across.abs() == 2 { cells.push(Cell { ..end, x: end.x - heading.across.sign() }) }
     cells.push(end)

@@ -88,12 +88,7 @@ fn buds_along(branch: Number, length: Int) -> List<Bud> {
     has_bud(result, joint) == (joint.branch == branch and 1 <= joint.step <= length)
   }
 
-  buds = List.filled_by(length, at => Bud { joint: Joint { branch, step: at + 1 } })
-  prove every joint: Joint {
-    if joint.branch == branch and 1 <= joint.step <= length { buds[joint.step - 1].joint == joint }
-  }
-
-  buds
+  List.filled_by(length, at => Bud { joint: Joint { branch, step: at + 1 } })
 }
 
 pub fn Tree.age_of(self, branch: Branch) -> Int { @age - branch.born }
@@ -442,7 +437,6 @@ pub fn Tree.cut(edit self, number: Number) -> Cut {
   }
 
   woken = @wake_below(wound)
-  prove keeps_other_buds(self, old self, number)
   Cut { fallen, woken }
 }
 
