@@ -13,6 +13,17 @@ test "a growing tip holds back the buds below it, the nearest ones most" {
   expect held[Joint { branch: 1, step: 3 }] == 22 + 30  // by both tips
 }
 
+test "a cut lifts a tip's hold on the buds below, and the stub doesn't take its place" {
+  var tree = Tree.sapling()
+  tree.grow([Shoot { from: Joint { branch: 3, step: 3 }, heading: :steep_right, length: 3 }])
+  below = Joint { branch: 3, step: 2 }
+  expect suppression(tree)[below] == 18
+
+  _ = tree.cut(4)
+  expect suppression(tree).get(below) == none
+  expect suppression(tree)[Joint { branch: 1, step: 3 }] == 30  // by branch 2 alone
+}
+
 test "tips are stronger than side buds, and a shaded, suppressed bud stays shut" {
   sapling = Tree.sapling()
   expect vigor_at(sapling, Joint { branch: 3, step: 3 }) == 100 - 2
