@@ -3,7 +3,8 @@ import random { Rng }
 import ./grid { Cell, Heading }
 import ./light { Canopy }
 import ./tree {
-  Bud, Joint, Shoot, Tree, has_bud, has_budded, has_only_sprouted, has_shoots, total_length,
+  Bud, Joint, Shoot, Tree, has_bud, has_budded, has_only_sprouted, has_shoots, is_below,
+  total_length,
 }
 
 pub const sugar_per_step = 10
@@ -30,8 +31,18 @@ table dominance(heading: Heading) -> Int {
   :drooping_left or :drooping_right => 10
 }
 
+// Says that the joint is on the way to the ground from a twig's end that can still grow.
+spec fn is_under_growing_tip(tree: Tree, joint: Joint) -> Bool {
+  any number, branch in tree.branches {
+    tip = Joint { branch: number, step: branch.length }
+    tree.age - branch.born < 4 and has_bud(tree.buds, tip) and is_below(tree.branches, joint, tip)
+  }
+}
+
 // Each twig's tip suppresses the joints on its way down to the roots, the nearest ones most.
 fn suppression(tree: Tree) -> Map<Joint, Int> {
+  claim every joint, _ in result { is_under_growing_tip(tree, joint) }
+
   var held = Map<Joint, Int>()
   for number, branch in tree.branches {
     tip = Joint { branch: number, step: branch.length }
