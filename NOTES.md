@@ -26,6 +26,8 @@
 - A cut wakes the two nearest sleeping buds below it, for one summer. A break in the wind wakes none.
 - A shoot has a bud at each joint, and uses up the bud that it came from, except that a branch's
   lowest bud always leaves a spare.
+- A growing tip is the bud at the end of a twig that nothing grows from. A stub whose end bud is
+  spent holds no buds back.
 - A shoot is 2 to 4 steps long, at 10 sugar a step, and one bud opens for each 28 sugar. Even a woken
   bud stays shut if it's hemmed in, or if stronger buds take the sugar.
 - Sugar comes from the roots, and from leaves on twigs and on the ends of limbs. All wood costs

@@ -120,7 +120,7 @@ test "a player who heeds the forecast catches far more than one who does nothing
 // the new totals, and know that players' old seeds will then play differently.
 test "a seed plays the same game as it always has" {
   games = List.filled_by(8, seed => winters(seed))
-  expect games.map(years => years[59].score()) == [267, 440, 220, 294, 428, 515, 341, 364]
+  expect games.map(years => years[59].score()) == [432, 440, 220, 294, 339, 497, 341, 364]
   expect games.map(years => years.sum(game => game.tree.wood()))
-    == [1575, 2152, 1341, 1913, 3495, 3168, 2219, 2160]
+    == [2154, 2152, 1341, 1913, 1905, 3126, 2219, 2160]
 }

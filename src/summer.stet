@@ -17,9 +17,12 @@ pub const sugar_per_bud = 28
 // Shoots stay clear of the grass.
 const lowest_shoot = 3
 
-// The end of a branch that nothing has grown from.
+// The bud at the end of a branch that nothing grows from. The stub that a cut or a break leaves
+// there isn't a tip, since its bud is spent.
 fn is_tip(tree: Tree, joint: Joint) -> Bool {
-  joint.step == tree.branches[joint.branch].length and tree.is_end(joint.branch)
+  joint.step == tree.branches[joint.branch].length
+    and tree.is_end(joint.branch)
+    and tree.buds.any(bud => bud.joint == joint)
 }
 
 // How strongly a tip holds back the buds below it. Tying a twig down weakens it.
