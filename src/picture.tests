@@ -1,3 +1,4 @@
+import ./game { Game }
 import ./samples { at, level_flight, winters, young_tree }
 import ./tree { Shoot }
 
@@ -74,6 +75,12 @@ test "every number on the map is on the branch that it names, and few are left o
     expect shown.all(((number, cell)) => is_on_its_branch(game.tree, number, cell))
     expect 10 * shown.size >= 9 * game.tree.branches.size
   }
+}
+
+test "a number that has no room to the right of its branch runs to the left" {
+  var game = Game(108)
+  for _ in 0..4 { _ = game.pass_year() }
+  expect labels(game.tree).map(label => label.0).sorted() == game.tree.branches.keys().sorted()
 }
 
 test "a number at the right edge of the map keeps all its digits" {
