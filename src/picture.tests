@@ -49,30 +49,41 @@ test "the map writes each branch's number on it" {
   ]
 }
 
-// Returns the numbers on the map, each with the cell of its first digit.
-fn labels(tree: Tree) -> List<(Int, Cell)> {
-  var found = List<(Int, Cell)>()
-  rows = map(tree)
+// Returns the numbers on the map, each with the cells of its digits.
+fn labels(tree: Tree) -> List<(Int, List<Cell>)> {
+  var found = List<(Int, List<Cell>)>()
+  rows = map(tree).filter(row => not row.starts_with("No room"))
   for down, row in rows {
     for column in 3..row.size {
       if not row[column].is_digit() or row[column - 1].is_digit() { continue }
       digits = row[column..row.skip(column, ascii_set("0123456789"))]
-      cell = Cell { x: column - 39, y: rows.size - 1 - down }
-      found.push((digits.to_int() else panic("not a number"), cell))
+      cells = List.filled_by(digits.size, digit => Cell {
+        x: column + digit - 39,
+        y: rows.size - 1 - down,
+      })
+
+      found.push((digits.to_int() else panic("not a number"), cells))
     }
   }
 
   found
 }
 
-fn is_on_its_branch(tree: Tree, number: Int, cell: Cell) -> Bool {
-  tree.branches.has(number) and tree.cells_of(number).has(cell)
+// Returns the numbers that the map says it had no room for.
+fn left_out(tree: Tree) -> List<Int> {
+  map(tree).filter_map(row => row.strip_prefix("No room to number branch ")?.cut(',').0.to_int())
 }
 
-test "every number on the map is on the branch that it names, and few are left out" {
+fn is_on_its_branch(tree: Tree, number: Int, cells: [Cell]) -> Bool {
+  tree.branches.has(number) and cells.any(cell => tree.cells_of(number).has(cell))
+}
+
+test "each branch's number is on it, or else named under the map, and few are left out" {
   for game in winters(each(0..4)) {
     shown = labels(game.tree)
-    expect shown.all(((number, cell)) => is_on_its_branch(game.tree, number, cell))
+    expect shown.all(((number, cells)) => is_on_its_branch(game.tree, number, cells))
+    expect (shown.map(label => label.0) + left_out(game.tree)).sorted()
+      == game.tree.branches.keys().sorted()
     expect 10 * shown.size >= 9 * game.tree.branches.size
   }
 }
@@ -91,7 +102,7 @@ test "a number at the right edge of the map keeps all its digits" {
   }
 
   expect tree.cells_of(12).last() == Cell { x: 36, y: 4 }
-  expect labels(tree).all(((number, cell)) => is_on_its_branch(tree, number, cell))
+  expect labels(tree).all(((number, cells)) => is_on_its_branch(tree, number, cells))
   expect labels(tree).any(((number, _)) => number == 12)
 }
 
