@@ -41,6 +41,6 @@
   strength, which is 12 + 2 × age + age² / 4. The youngest goes first.
 - Half of the autumns have a breeze (force 1), a third a gale (2) and a sixth a storm (3). A festival
   year's wind is always a breeze.
-- `map` leaves out a number that it has no room to write in full. The list of branches has them all.
+- If `map` has no room to write a number in full on its branch, it says so under the picture.
 - The number of a branch that's gone is given to a later shoot.
 - A blank line does nothing, and the end of the input is the same as `quit`.

@@ -102,25 +102,39 @@ pub fn silhouette(tree: Tree, passes: [Pass]) -> List<Text> {
   canvas.lines()
 }
 
-// The bare tree, with each branch's number written on it.
-pub fn map(tree: Tree) -> List<Text> {
-  var canvas = Canvas(), labeled = Set<Cell>()
-  canvas.draw_hill()
-  canvas.draw_wood(tree)
-  for number, _ in tree.branches {
-    label = "{number}"
+// Returns where a label can start so that it covers one of a branch's cells. It runs to the right
+// of that cell if it can, and otherwise to the left.
+fn place_label(cells: [Cell], width: Int, labeled: Set<Cell>) -> Cell? {
+  for shift in 0..width {
+    for _, cell in reverse cells {
+      start = Cell { ..cell, x: cell.x - shift }
 
-    // A label needs a gap on each side, or it would run into the next one. And if the picture's
-    // edge cut it short, it would read as another branch's number.
-    cells = tree.cells_of(number)
-    spot = cells.last_where(cell => {
-      cell.x + label.size - 1 <= half_width
-        and not labeled.any(near => near.y == cell.y and -1 <= near.x - cell.x <= label.size)
-    }) else continue
-
-    canvas.write(spot, label)
-    for at in 0..label.size { labeled.add(Cell { ..spot, x: spot.x + at }) }
+      // A label needs a gap on each side, or it would run into the next one. And if the picture's
+      // edge cut it short, it would read as another branch's number.
+      is_crowded = labeled.any(near => near.y == start.y and -1 <= near.x - start.x <= width)
+      if not is_crowded and -half_width <= start.x <= half_width + 1 - width { return start }
+    }
   }
 
-  canvas.lines()
+  none
+}
+
+// The bare tree, with each branch's number written on it, or else named underneath.
+pub fn map(tree: Tree) -> List<Text> {
+  var canvas = Canvas(), labeled = Set<Cell>(), left_out = List<Text>()
+  canvas.draw_hill()
+  canvas.draw_wood(tree)
+
+  // Short branches choose first, since they have the fewest places to put a label.
+  for number in tree.branches.keys().sorted_by(branch => tree.cells_of(branch).size) {
+    label = "{number}"
+    if place_label(tree.cells_of(number), label.size, labeled) is some(start) {
+      canvas.write(start, label)
+      for at in 0..label.size { labeled.add(Cell { ..start, x: start.x + at }) }
+    } else {
+      left_out.push("No room to number branch {number}, so type look to find it in the list.")
+    }
+  }
+
+  canvas.lines() + left_out
 }
