@@ -1,4 +1,5 @@
 import ./game { Game }
+import ./kites { Flight }
 import ./samples { at, level_flight, winters, young_tree }
 import ./tree { Shoot }
 
@@ -115,4 +116,11 @@ test "the picture and the map reach from the grass to the top corners of the sky
   expect silhouette(tree, [])[0] == "22 **{" ".repeat(69)}**"
   expect map(tree)[0] == `22 4_` + " ".repeat(69) + "_5"
   expect map(tree).size == 23 and map(tree).last() == silhouette(tree, []).last()
+}
+
+test "a kite in the last column is drawn whole" {
+  var tree = Tree.sapling()
+  tree.grow([Shoot { from: at(1, 3), heading: :slanting_right, length: 18 }])
+  _ = tree.fly(Flight { ..level_flight(:box, 22), path: [Cell { x: 36, y: 22 }] })
+  expect silhouette(tree, [])[0] == "22 {" ".repeat(71)}_[]"
 }
