@@ -12,14 +12,9 @@ fn Canvas.new() -> Canvas {
   Canvas { rows: List.filled(sky_height + 1, List.filled(2 * half_width + 1, u8(' '))) }
 }
 
-// Writes rightward from the cell. Whatever falls outside the picture is left out.
+// Writes rightward from the cell. All of the text has to fit.
 fn Canvas.write(edit self, from: Cell, text: Str) {
-  for at, byte in text.bytes {
-    if edit @rows.get(from.y) is some(row)
-        and edit row.get(from.x + half_width + at) is some(spot) {
-      spot = byte
-    }
-  }
+  for at, byte in text.bytes { @rows[from.y][from.x + half_width + at] = byte }
 }
 
 // Leaves out the empty sky above the highest mark, and numbers the heights down the left side.

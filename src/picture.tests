@@ -1,5 +1,5 @@
 import ./game { Game }
-import ./kites { Flight }
+import ./kites { Flight, Kind }
 import ./samples { at, level_flight, winters, young_tree }
 import ./tree { Shoot }
 
@@ -123,4 +123,23 @@ test "a kite in the last column is drawn whole" {
   tree.grow([Shoot { from: at(1, 3), heading: :slanting_right, length: 18 }])
   _ = tree.fly(Flight { ..level_flight(:box, 22), path: [Cell { x: 36, y: 22 }] })
   expect silhouette(tree, [])[0] == "22 {" ".repeat(71)}_[]"
+}
+
+test "each kind of kite is drawn whole where it hangs, in any column" {
+  var bare = Tree.sapling()
+  for _ in 0..4 { bare.grow([]) }
+  bare.grow([
+    Shoot { from: at(2, 2), heading: :level_right, length: 19 },
+    Shoot { from: at(2, 2), heading: :level_left, length: 17 },
+  ])
+
+  kind = each(Kind.all)
+  for (twig, other) in [(4, 5), (5, 4)] {
+    for cell in bare.cells_of(twig) {
+      var tree = copy bare
+      _ = tree.cut(other)
+      _ = tree.fly(Flight { ..level_flight(kind, cell.y), path: [cell] })
+      expect silhouette(tree, [])[1].find_bytes(kind.glyph) == cell.x + 39
+    }
+  }
 }
