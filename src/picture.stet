@@ -5,11 +5,14 @@ import ./tree { Tree }
 
 const dots_between_letters = 9
 
+// The sky, and one more column for the second half of a kite that hangs at its right edge.
+const canvas_width = 2 * half_width + 2
+
 // The rows run upward from the grass, which is row 0.
 type Canvas { rows: List<List<u8>> }
 
 fn Canvas.new() -> Canvas {
-  Canvas { rows: List.filled(sky_height + 1, List.filled(2 * half_width + 1, u8(' '))) }
+  Canvas { rows: List.filled(sky_height + 1, List.filled(canvas_width, u8(' '))) }
 }
 
 // Writes rightward from the cell. All of the text has to fit.
