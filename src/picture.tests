@@ -143,3 +143,9 @@ test "each kind of kite is drawn whole where it hangs, in any column" {
     }
   }
 }
+
+test "two kites that take the same path each keep a letter" {
+  game = Game(3)
+  drawn = silhouette(game.tree, game.forecast().passes).join("\n")
+  expect drawn.contains(each("a", "b", "c"))
+}
