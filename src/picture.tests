@@ -149,3 +149,17 @@ test "two kites that take the same path each keep a letter" {
   drawn = silhouette(game.tree, game.forecast().passes).join("\n")
   expect drawn.contains(each("a", "b", "c"))
 }
+
+test "every kite in the forecast has its letter in the picture, and only on its own path" {
+  for game in winters(each(0..8)) {
+    passes = game.forecast().passes
+    rows = silhouette(game.tree, passes)
+    for order, pass in passes {
+      name = "abcd"[order]
+      on_path =
+        pass.flight.path.count(cell => rows.get(rows.size - 1 - cell.y)?.get(cell.x + 39) == name)
+      expect on_path > 0
+      expect on_path == rows.sum(row => row.bytes.count(mark => mark == name))
+    }
+  }
+}
