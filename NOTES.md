@@ -41,6 +41,7 @@
   strength, which is 12 + 2 × age + age² / 4. The youngest goes first.
 - Half of the autumns have a breeze (force 1), a third a gale (2) and a sixth a storm (3). A festival
   year's wind is always a breeze.
+- A kite's letter goes on a dot of its path, so one that snags as it enters the picture may have none.
 - If `map` has no room to write a number in full on its branch, it says so under the picture.
 - The number of a branch that's gone is given to a later shoot.
 - A blank line does nothing, and the end of the input is the same as `quit`.

@@ -64,7 +64,7 @@ all that's printed. Most of these tests play whole games with random cuts and ti
 - The forecast and each year's story are compared with what then happens, and the score that's shown
   with the sum of the points in the stories.
 - Kites snag just where the picture shows twigs, and each branch's number is on that branch in the
-  map, or else named under it.
+  map, or else named under it. Each kite's letter is on its own path.
 - The sugar matches a slow model. Each shoot has its own bud, and grows into clear air in the picture.
 - The numbers that are tuned for balance are pinned by the totals of eight games, in src/game.tests.
   Those have to be renewed if the game is retuned.

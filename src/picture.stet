@@ -20,6 +20,8 @@ fn Canvas.write(edit self, from: Cell, text: Str) {
   for at, byte in text.bytes { @rows[from.y][from.x + half_width + at] = byte }
 }
 
+fn Canvas.mark_at(self, cell: Cell) -> u8 { @rows[cell.y][cell.x + half_width] }
+
 // Leaves out the empty sky above the highest mark, and numbers the heights down the left side.
 fn Canvas.lines(self) -> List<Text> {
   var lines = List<Text>()
@@ -77,26 +79,38 @@ fn Canvas.draw_free_twigs(edit self, tree: Tree) {
 // The letter by which the picture and the forecast name a year's kite.
 pub fn letter(at: Int) -> Text { "{Char(u8('a') + u8(at))}" }
 
-// Dots every other column of a path, as far as the kite gets, with its letter now and then.
-fn Canvas.draw_path(edit self, tree: Tree, pass: Pass, name: Str) {
+// Returns a cell in every other column of a path, as far as the kite gets.
+fn dots_along(tree: Tree, pass: Pass) -> List<Cell> {
   twig_cells = if pass.twig is some(twig) { tree.cells_of(twig) } else { [] }
-  var columns = Set<Int>()
+  var dots = List<Cell>()
   for cell in pass.flight.path {
     if twig_cells.has(cell) { break }
-    if cell.x % 2 != 0 or columns.has(cell.x) { continue }
-    @write(cell, if columns.size % dots_between_letters == 0 { name } else { "." })
-    columns.add(cell.x)
+    if cell.x % 2 == 0 and dots.last()?.x != cell.x { dots.push(cell) }
+  }
+
+  dots
+}
+
+// Writes a kite's letter now and then along its path, on dots that nothing has covered.
+fn Canvas.name_path(edit self, dots: [Cell], name: Str) {
+  for stretch in dots.chunks(dots_between_letters) {
+    if stretch.first_where(cell => @mark_at(cell) == '.') is some(dot) { @write(dot, name) }
   }
 }
 
-// Free twigs are drawn last, so that the picture shows every cell that could catch a kite.
+// Nothing is drawn over a free twig, so that the picture shows every cell that could catch a kite.
 pub fn silhouette(tree: Tree, passes: [Pass]) -> List<Text> {
+  paths = passes.map(pass => dots_along(tree, pass))
   var canvas = Canvas()
   canvas.draw_hill()
-  for at, pass in passes { canvas.draw_path(tree, pass, letter(at)) }
+  for dots in paths {
+    for dot in dots { canvas.write(dot, ".") }
+  }
+
   canvas.draw_wood(tree)
   canvas.draw_kites(tree)
   canvas.draw_free_twigs(tree)
+  for at, dots in paths { canvas.name_path(dots, letter(at)) }
   canvas.lines()
 }
 
