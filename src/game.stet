@@ -97,18 +97,31 @@ fn weather_in(year: Int, seed: Int) -> Weather {
 // A kite's flight, and the twig that it ended on, if any.
 pub data Pass { flight: Flight, twig: Number? }
 
-// Says that a kite that was caught hangs where its path meets what was a free twig, and that one
-// that got away met no twig that's still free.
-spec fn has_flown(after: Tree, before: Tree, pass: Pass) -> Bool {
+// Says that a twig was free in winter, and that none of the spring's earlier kites has taken it.
+spec fn is_still_free(winter: Tree, earlier: [Pass], number: Number) -> Bool {
+  is_free_twig(winter, number) and every pass in earlier { pass.twig != number }
+}
+
+spec fn is_clear(winter: Tree, earlier: [Pass], cell: Cell) -> Bool {
+  every number: Number, at: Int {
+    not (is_still_free(winter, earlier, number)
+      and is_cell_of(winter.branches, number, at, point_of(cell)))
+  }
+}
+
+// Says that a kite hangs where its path first meets a twig that's still free, and that it got away
+// only if it met none.
+spec fn has_flown(after: Tree, before: Tree, earlier: [Pass], pass: Pass) -> Bool {
   if pass.twig is some(twig) {
-    is_free_twig(before, twig)
+    is_still_free(before, earlier, twig)
       and after.branches.get(twig)?.snag is some(snag)
       and snag.kite == pass.flight.kite
-      and any cell in pass.flight.path {
+      and any flown, cell in pass.flight.path {
         is_cell_of(before.branches, twig, snag.at, point_of(cell))
+          and every passed in pass.flight.path[..flown] { is_clear(before, earlier, passed) }
       }
   } else {
-    every cell in pass.flight.path { has_no_free_twig_at(after, cell) }
+    every cell in pass.flight.path { is_clear(before, earlier, cell) }
   }
 }
 
@@ -117,7 +130,7 @@ spec fn has_caught(after: Tree, before: Tree, passes: [Pass]) -> Bool {
   after.age == before.age
     and after.buds == before.buds
     and has_same_wood(after, before)
-    and (every pass in passes { has_flown(after, before, pass) })
+    and (every order, pass in passes { has_flown(after, before, passes[..order], pass) })
     and every number, branch in after.branches {
       before.branches.get(number) == branch or any pass in passes { pass.twig == number }
     }
@@ -131,27 +144,26 @@ fn fly_kites(edit tree: Tree, flights: [Flight]) -> List<Pass> {
   for flown, flight in flights {
     invariant has_caught(tree, old tree, passes)
 
-    spec earlier = tree
-    passes.push(Pass { flight, twig: tree.fly(flight) })
-
-    // Hanging a kite moves no wood and frees no twig, so the earlier flights' stories stay true.
-    prove has_same_wood(tree, earlier) and has_same_wood(tree, old tree)
-    prove every joint: Joint {
-      place_of(tree.branches, joint) == place_of(earlier.branches, joint)
-    } by {
-      kites_move_no_joint(tree, earlier, joint)
+    // The earlier kites have taken their twigs, but moved no wood.
+    prove every number: Number {
+      is_free_twig(tree, number) == is_still_free(old tree, passes, number)
     }
 
     prove every joint: Joint {
       place_of(tree.branches, joint) == place_of((old tree).branches, joint)
+    } by {
+      kites_move_no_joint(tree, old tree, joint)
     }
 
     prove every cell: Cell {
-      if has_no_free_twig_at(earlier, cell) { has_no_free_twig_at(tree, cell) }
+      if has_no_free_twig_at(tree, cell) { is_clear(old tree, passes, cell) }
     }
 
-    prove has_flown(tree, old tree, passes[flown])
-    prove every pass in passes[..flown] { has_flown(tree, old tree, pass) }
+    passes.push(Pass { flight, twig: tree.fly(flight) })
+
+    prove has_same_wood(tree, old tree)
+    prove has_flown(tree, old tree, passes[..flown], passes[flown])
+    prove every order, pass in passes[..flown] { has_flown(tree, old tree, passes[..order], pass) }
   }
 
   passes
