@@ -26,6 +26,7 @@ pulls on it. A tree that's left alone scores about 450, and one that's well plan
 
 ## What's proved
 **Moves**
+- Once a command has been read, the cut or tie that's made is the one that it names.
 - A cut removes the named branch and everything that grows from it, with their buds and kites. Every
   other branch and kite stays as it was, and no other bud comes or goes.
 - After a cut, a bud between the wound and the ground is awake. If any there were asleep, the cut

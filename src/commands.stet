@@ -60,6 +60,11 @@ test "commands are read in any case and spacing, and by their first letters" {
   expect parse(each("", " \t")) is none
 }
 
+test "a move is read as the branch and the way that were typed" (number: Int, pull: Pull) {
+  expect parse("cut {number}") == :cut(number)
+  expect parse("tie {number} {pull.name}") == :tie(number, pull)
+}
+
 test "a line that's wrong says how" {
   expect parse(each("cut", "cut x", "cut 1 2", "cut 99999999999999999999")) fails :bad_cut
   expect parse(each("tie", "tie 2", "tie left 2", "tie 2 sideways")) fails :bad_tie

@@ -46,18 +46,27 @@ pub fn Game.score(self) -> Int {
 
 pub type Spent = no_cuts_left | no_ties_left
 
+pub spec fn allows_cut(game: Game, number: Number) -> Bool {
+  game.cuts_left > 0 and number != trunk and game.tree.branches.has(number)
+}
+
+// Says that `after` is `before` with one cut spent on this branch, and nothing else changed.
+pub spec fn has_cut(after: Game, before: Game, number: Number) -> Bool {
+  identical(after, Game { ..before, tree: after.tree, cuts_left: before.cuts_left - 1 })
+    and is_without_limb(after.tree, before.tree, number)
+    and keeps_other_buds(after.tree, before.tree, number)
+}
+
 pub fn Game.cut(edit self, number: Number) -> Cut {
-  claim succeeds == (old @cuts_left > 0 and number != trunk and (old @tree).branches.has(number))
+  claim succeeds == allows_cut(old self, number)
   claim if fails {
     identical(self, old self)
   } else {
-    identical(self, Game { ..old self, tree: @tree, cuts_left: old @cuts_left - 1 })
-      and is_without_limb(@tree, old @tree, number)
-      and is_limb(result.fallen, old @tree, number)
+    has_cut(self, old self, number) and is_limb(result.fallen, old @tree, number)
   }
 
   claim if succeeds and (old @tree).branches[number].base is some(wound) {
-    keeps_other_buds(@tree, old @tree, number) and has_woken(@tree, old @tree, wound, result.woken)
+    has_woken(@tree, old @tree, wound, result.woken)
   }
 
   if @cuts_left == 0 { fail Spent.no_cuts_left }
@@ -66,14 +75,19 @@ pub fn Game.cut(edit self, number: Number) -> Cut {
   cut
 }
 
+pub spec fn allows_tie(game: Game, number: Number, pull: Pull) -> Bool {
+  game.ties_left > 0 and can_tie(game.tree, number, pull)
+}
+
+// Says that `after` is `before` with one tie spent on this branch, and nothing else changed.
+pub spec fn has_tied(after: Game, before: Game, number: Number, pull: Pull) -> Bool {
+  identical(after, Game { ..before, tree: after.tree, ties_left: before.ties_left - 1 })
+    and is_tied(after.tree, before.tree, number, pull)
+}
+
 pub fn Game.tie(edit self, number: Number, pull: Pull) {
-  claim succeeds == (old @ties_left > 0 and can_tie(old @tree, number, pull))
-  claim if fails {
-    identical(self, old self)
-  } else {
-    identical(self, Game { ..old self, tree: @tree, ties_left: old @ties_left - 1 })
-      and is_tied(@tree, old @tree, number, pull)
-  }
+  claim succeeds == allows_tie(old self, number, pull)
+  claim if fails { identical(self, old self) } else { has_tied(self, old self, number, pull) }
 
   if @ties_left == 0 { fail Spent.no_ties_left }
   @tree.tie(number, pull)

@@ -1,6 +1,8 @@
 // Answers each line that the player types. It uses no ports.
 import ./commands { Command, Years }
-import ./game { Game, Spent, cuts_each_winter, ties_each_winter }
+import ./game {
+  Game, Spent, allows_cut, allows_tie, cuts_each_winter, has_cut, has_tied, ties_each_winter,
+}
 import ./grid { Pull }
 import ./kites { Kind }
 import ./picture
@@ -60,6 +62,27 @@ fn Session.obey(edit self, command: Command) -> List<Text> {
   claim @game.year
     == if command is :next(years) { min(old @game.year + years, 61) } else { old @game.year }
 
+  // The move that's made is the one that was asked for, and undo can take it back.
+  claim succeeds == match command {
+    :cut(number) => allows_cut(old @game, number)
+    :tie(number, pull) => allows_tie(old @game, number, pull)
+    else => true
+  }
+
+  claim if succeeds and command is :cut(number) { has_cut(@game, old @game, number) }
+  claim if succeeds and command is :tie(number, pull) { has_tied(@game, old @game, number, pull) }
+  claim if succeeds and command is :cut(_) | :tie(_, _) {
+    identical(@earlier, old @earlier + [old @game])
+  }
+
+  claim if command is :undo {
+    if (old @earlier).is_empty() {
+      identical(self, old self)
+    } else {
+      identical(@earlier + [@game], old @earlier)
+    }
+  }
+
   match command {
     :cut(number) => @cut(number)
     :tie(number, pull) => @tie(number, pull)
@@ -77,12 +100,6 @@ fn Session.obey(edit self, command: Command) -> List<Text> {
 }
 
 fn Session.cut(edit self, number: Number) -> List<Text> {
-  claim if fails {
-    identical(self, old self)
-  } else {
-    identical(@earlier, old @earlier + [old @game])
-  }
-
   before = copy @game
   done = @game.cut(number)
   @earlier.push(before)
@@ -90,12 +107,6 @@ fn Session.cut(edit self, number: Number) -> List<Text> {
 }
 
 fn Session.tie(edit self, number: Number, pull: Pull) -> List<Text> {
-  claim if fails {
-    identical(self, old self)
-  } else {
-    identical(@earlier, old @earlier + [old @game])
-  }
-
   before = copy @game
   @game.tie(number, pull)
   @earlier.push(before)
@@ -103,12 +114,6 @@ fn Session.tie(edit self, number: Number, pull: Pull) -> List<Text> {
 }
 
 fn Session.undo(edit self) -> List<Text> {
-  claim if (old @earlier).is_empty() {
-    identical(self, old self)
-  } else {
-    identical(@earlier + [@game], old @earlier)
-  }
-
   @game = @earlier.pop() else return ["There's nothing to undo this winter."]
   report.after_move(["You think better of it."], @game)
 }
