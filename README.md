@@ -29,8 +29,8 @@ pulls on it. A tree that's left alone scores about 450, and one that's well plan
 - Once a command has been read, the cut or tie that's made is the one that it names.
 - A cut removes the named branch and everything that grows from it, with their buds and kites. Every
   other branch and kite stays as it was, and no other bud comes or goes.
-- After a cut, a bud between the wound and the ground is awake. If any there were asleep, the cut
-  woke at least one, and it woke none elsewhere. That it wakes the nearest two is only tested.
+- After a cut, a bud between the wound and the ground is awake. The cut wakes the nearest two there
+  that were asleep, or all of them if there were fewer, and none elsewhere.
 - A tie turns one branch one notch the way that it's pulled, and changes no other branch, bud or
   kite. That branch and all that it carries end up above the ground and inside the picture.
 - While the winter's three cuts last, any branch but the trunk can be cut. While its two ties last,

@@ -111,15 +111,33 @@ pub spec fn is_below(branches: Map<Number, Branch>, low: Joint, high: Joint) -> 
   0 <= parent.born < branch.born and is_below(branches, low, base)
 }
 
+// Says that, of two joints on one way down to the ground, the first is nearer the ground.
+spec fn is_lower(branches: Map<Number, Branch>, low: Joint, high: Joint) -> Bool {
+  if low.branch == high.branch { return low.step < high.step }
+  (branches.get(low.branch)?.born else 0) < (branches.get(high.branch)?.born else 0)
+}
+
+spec fn runs_downward(branches: Map<Number, Branch>, joints: [Joint]) -> Bool {
+  every later in 0..joints.size {
+    every sooner in 0..later { is_lower(branches, joints[later], joints[sooner]) }
+  }
+}
+
 // Returns the joint, and then every joint between it and the ground.
 pub fn Tree.joints_below(self, from: Joint) -> List<Joint> {
   require @branches.has(from.branch)
   claim every joint: Joint { result.has(joint) == is_below(@branches, joint, from) }
+  claim runs_downward(@branches, result)
 
   var joints = List<Joint>(), top = from
   loop {
     invariant every joint: Joint {
       is_below(@branches, joint, from) == (joints.has(joint) or is_below(@branches, joint, top))
+    }
+
+    invariant runs_downward(@branches, joints) and @branches.has(top.branch)
+    invariant every joint in joints {
+      @branches[top.branch].born < (@branches.get(joint.branch)?.born else 0)
     }
 
     joints.append(joints_down(top))
@@ -132,6 +150,8 @@ fn joints_down(top: Joint) -> List<Joint> {
   claim every joint: Joint {
     result.has(joint) == (joint.branch == top.branch and 1 <= joint.step <= top.step)
   }
+
+  claim every at, joint in result { joint.step == top.step - at }
 
   var joints = List<Joint>(), step = top.step
   while step >= 1 {
@@ -410,6 +430,7 @@ pub spec fn has_woken(after: Tree, before: Tree, wound: Joint, woken: [Joint]) -
 
   (any bud in after.buds { bud.is_awake and is_below(after.branches, bud.joint, wound) })
     and (if had_sleeper { not woken.is_empty() })
+    and are_nearest_two(after, wound, woken)
     and (every joint in woken {
       is_below(after.branches, joint, wound)
         and before.buds.has(Bud { joint, is_awake: false })
@@ -418,6 +439,18 @@ pub spec fn has_woken(after: Tree, before: Tree, wound: Joint, woken: [Joint]) -
     and every bud in after.buds {
       if woken.has(bud.joint) { bud.is_awake } else { before.buds.has(bud) }
     }
+}
+
+// Says that a cut woke at most two buds, and left one asleep below the wound only if it woke two
+// nearer ones.
+spec fn are_nearest_two(after: Tree, wound: Joint, woken: [Joint]) -> Bool {
+  woken.size <= 2 and every bud in after.buds {
+    if not bud.is_awake and is_below(after.branches, bud.joint, wound) {
+      woken.size == 2
+        and is_lower(after.branches, woken[1], woken[0])
+        and is_lower(after.branches, bud.joint, woken[1])
+    }
+  }
 }
 
 pub fn Tree.cut(edit self, number: Number) -> Cut {
