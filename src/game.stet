@@ -3,7 +3,7 @@ import random
 import ./grid { Cell, Pull, point_of }
 import ./kites { Flight, Kite }
 import ./light
-import ./storm { Break, Wind, has_blown }
+import ./storm { Break, Wind, has_blown, is_next_to_snap }
 import ./summer { Growth, has_grown }
 import ./tree {
   Cut, Joint, Number, Tree, can_tie, has_bud, has_no_free_twig_at, has_same_wood, has_woken,
@@ -226,6 +226,10 @@ pub fn Game.pass_year(edit self) -> Year {
       and (result.festival_points else 0)
         == if old @year % 10 == 0 { points_on(in_spring) } else { 0 }
   }
+
+  // However many branches break, each was the next to give way in this year's wind.
+  spec wind = weather_in(old @year, old @seed).wind
+  claim before Tree.snap(standing, branch) { is_next_to_snap(standing, branch, wind) }
 
   // No branch appears except from a bud that the tree had in winter.
   claim every number, branch in @tree.branches {

@@ -49,7 +49,7 @@ fn gives_way(tree: Tree, number: Number, wind: Wind) -> Bool {
   number != trunk and load(tree, number) * wind.force > strength(tree, tree.branches[number])
 }
 
-spec fn is_next_to_snap(tree: Tree, number: Number, wind: Wind) -> Bool {
+pub spec fn is_next_to_snap(tree: Tree, number: Number, wind: Wind) -> Bool {
   is_overloaded(tree, number, wind) and every other, branch in tree.branches {
     if is_overloaded(tree, other, wind) { branch.born <= tree.branches[number].born }
   }
