@@ -89,10 +89,14 @@ test "after any moves, the tree is in the sky, and kites snag where the picture 
   }
 }
 
-test "the year goes as the forecast said" {
-  var game = after(["tie 3 down", "next {each(1..30)}"]).game
+test "the year goes as the forecast said, and `next` plays just that year" {
+  var session = after(["tie 3 down", "next {each(1..30)}", each("", "cut 2")])
+  var game = copy session.game
   promised = game.forecast()
   expect game.pass_year() == promised
+
+  _ = session.answer("next")
+  expect session.game == game
 }
 
 test "after any moves, undo walks back through the winter, and the allowance shown is what's left" (
