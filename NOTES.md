@@ -1,6 +1,14 @@
 # Notes
 
 ## Open questions
+- Must a cut wake a bud even when none below it is asleep? SPEC.md says that every cut wakes buds.
+  Here, if the winter's earlier cuts woke them all, the cut is made, wakes none and says so. It could
+  instead be refused, or make a new bud at the wound.
+- Is a twig's end bud still a growing tip once the twig has a side shoot? Here it isn't, so it holds
+  no buds back. It could instead do so until the twig is old.
+- Should a kite keep its place on a branch that's tied? Here it stays the same number of characters
+  from the branch's foot, so a tie from steep to slanting slides it from the tip to the middle, which
+  moves its shade. It could instead stay at the same joint.
 - Does a kite keep its points once it's cut down or blown off? SPEC.md doesn't say. Here it keeps
   them, and stays in the collection, but earns nothing at later festivals.
 - Should a game be saved? SPEC.md doesn't ask for it, so it isn't. The same seed and the same lines
@@ -38,9 +46,11 @@
 - Three kites fly each spring, higher as the years go by, and a dragon as well in a festival year.
   The kites and the wind depend on the seed alone.
 - A branch snaps if the drag of the kites that it carries, times the wind's force, is more than its
-  strength, which is 12 + 2 × age + age² / 4. The youngest goes first.
+  strength, which is 12 + 2 × age + age² / 4. That's its age in autumn, a year more than the winter's
+  list shows. The youngest goes first.
 - Half of the autumns have a breeze (force 1), a third a gale (2) and a sixth a storm (3). A festival
   year's wind is always a breeze.
+- In the picture, a free twig or another kite can cover a kite. The list of branches shows them all.
 - A kite's letter goes on a dot of its path, so one that snags as it enters the picture may have none.
 - If `map` has no room to write a number in full on its branch, it says so under the picture.
 - The number of a branch that's gone is given to a later shoot.

@@ -45,7 +45,8 @@ pulls on it. A tree that's left alone scores about 450, and one that's well plan
   only if it meets none. This includes working out which cells each branch fills.
 - Each shoot comes from a bud that the tree had that winter, and is 2 to 4 steps long. The new wood
   costs no more than that summer's sugar. No bud appears on old wood, or stays awake past the summer.
-  Working out the sugar from light, and which buds get it, is only tested.
+  A bud is held back only if it's below a twig that still has its end bud. How hard it's held,
+  working out the sugar from light, and which buds get it, are only tested.
 - The wind snaps only a branch that can't hold its kites, the youngest first, and leaves none that
   can't. It takes just those limbs, and wakes no buds.
 - The kites and the wind depend only on the seed and the year, and a festival's wind is a breeze.
@@ -60,8 +61,9 @@ about calls that return, so it isn't proved that the game can't crash or hang. I
 are checked as it runs.
 
 ## What's only tested
-Besides those named above: reading commands, the forecast, the list of kites in the collection, and
-all that's printed. Most of these tests play whole games with random cuts and ties.
+Besides those named above: reading commands, that `next` does nothing but pass years, the forecast,
+the list of kites in the collection, and all that's printed.
+Most of these tests play whole games with random cuts and ties.
 - The forecast and each year's story are compared with what then happens, and the score that's shown
   with the sum of the points in the stories.
 - Kites snag just where the picture shows twigs, and each branch's number is on that branch in the
