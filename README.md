@@ -45,7 +45,7 @@ pulls on it. A tree that's left alone scores about 450, and one that's well plan
   only if it meets none. This includes working out which cells each branch fills.
 - Each shoot comes from a bud that the tree had that winter, and is 2 to 4 steps long. The new wood
   costs no more than that summer's sugar. No bud appears on old wood, or stays awake past the summer.
-  A bud is held back only if it's below a twig that still has its end bud. How hard it's held,
+  A bud is held back only if it's below the unspent end bud of a twig. How hard it's held,
   working out the sugar from light, and which buds get it, are only tested.
 - The wind snaps only a branch that can't hold its kites, the youngest first, and leaves none that
   can't. It takes just those limbs, and wakes no buds.

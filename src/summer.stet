@@ -38,7 +38,11 @@ table dominance(heading: Heading) -> Int {
 spec fn is_under_growing_tip(tree: Tree, joint: Joint) -> Bool {
   any number, branch in tree.branches {
     tip = Joint { branch: number, step: branch.length }
-    tree.age - branch.born < 4 and has_bud(tree.buds, tip) and is_below(tree.branches, joint, tip)
+    branch.base is not none
+      and tree.age - branch.born < 4
+      and has_bud(tree.buds, tip)
+      and is_below(tree.branches, joint, tip)
+      and joint != tip
   }
 }
 

@@ -128,6 +128,7 @@ pub fn Tree.joints_below(self, from: Joint) -> List<Joint> {
   require @branches.has(from.branch)
   claim every joint: Joint { result.has(joint) == is_below(@branches, joint, from) }
   claim runs_downward(@branches, result)
+  claim if from.step >= 1 { result.first() == from }
 
   var joints = List<Joint>(), top = from
   loop {
@@ -135,6 +136,7 @@ pub fn Tree.joints_below(self, from: Joint) -> List<Joint> {
       is_below(@branches, joint, from) == (joints.has(joint) or is_below(@branches, joint, top))
     }
 
+    invariant if from.step >= 1 { (joints.first() else top) == from }
     invariant runs_downward(@branches, joints) and @branches.has(top.branch)
     invariant every joint in joints {
       @branches[top.branch].born < (@branches.get(joint.branch)?.born else 0)
@@ -151,7 +153,8 @@ fn joints_down(top: Joint) -> List<Joint> {
     result.has(joint) == (joint.branch == top.branch and 1 <= joint.step <= top.step)
   }
 
-  claim every at, joint in result { joint.step == top.step - at }
+  claim every at, joint in result { joint.branch == top.branch and joint.step == top.step - at }
+  claim result.size == max(top.step, 0)
 
   var joints = List<Joint>(), step = top.step
   while step >= 1 {
