@@ -1,18 +1,7 @@
 # Notes
 
 ## Open questions
-- Must a cut wake a bud even when none below it is asleep? SPEC.md says that every cut wakes buds.
-  Here, if the winter's earlier cuts woke them all, the cut is made, wakes none and says so. It could
-  instead be refused, or make a new bud at the wound.
-- Is a twig's end bud still a growing tip once the twig has a side shoot? Here it isn't, so it holds
-  no buds back. It could instead do so until the twig is old.
-- Should a kite keep its place on a branch that's tied? Here it stays the same number of characters
-  from the branch's foot, so a tie from steep to slanting slides it from the tip to the middle, which
-  moves its shade. It could instead stay at the same joint.
-- Does a kite keep its points once it's cut down or blown off? SPEC.md doesn't say. Here it keeps
-  them, and stays in the collection, but earns nothing at later festivals.
-- Should a game be saved? SPEC.md doesn't ask for it, so it isn't. The same seed and the same lines
-  replay a game exactly.
+None.
 
 ## Rules that must always hold
 1. A cut takes the branch that I named, with everything growing or hanging from it, and nothing else.
@@ -23,6 +12,9 @@
 5. A kite is caught only where its path meets a twig.
 6. No branch ever floats: each one grows from older wood that's still on the tree.
 7. A move that's refused costs me nothing, and the game is over after sixty years.
+8. The shoots and catches that I'm shown are exactly those that come if I do nothing more.
+9. The reason given for a shut bud is true.
+10. Looking changes nothing: not the tree, the weather, my allowance, or what `undo` takes back.
 
 ## Other rules
 - A year runs winter (the player's moves), spring (kites, then any festival), summer, autumn (wind).
@@ -31,13 +23,24 @@
 - A branch is a twig for 4 years, and holds one kite. A kite passes old wood and twigs that are taken.
 - A branch can be tied for 10 years. A tie lasts, and carries what grows from the branch without
   turning it. It may cross other wood, but can't push any into the ground or out of the picture.
+- A kite stays the same number of characters from its branch's foot, so a tie may slide it along.
 - A cut wakes the two nearest sleeping buds below it, for one summer. A break in the wind wakes none.
+  A cut is allowed when every bud below is awake already, and then wakes none and says so.
 - A shoot has a bud at each joint, and uses up the bud that it came from, except that a branch's
   lowest bud always leaves a spare.
-- A growing tip is the bud at the end of a twig that nothing grows from. A stub whose end bud is
-  spent holds no buds back.
+- A growing tip is the bud at the end of a twig that nothing grows from. A twig with a side shoot
+  holds no buds back, and nor does a stub whose end bud is spent.
 - A shoot is 2 to 4 steps long, at 10 sugar a step, and one bud opens for each 28 sugar. Even a woken
   bud stays shut if it's hemmed in, or if stronger buds take the sugar.
+- A bud that stays shut gives the first of these reasons that's true. A woken one always stirs, so it
+  can only give the first or one of the last two.
+  1. `too far from the roots`: sap can't reach even the shortest shoot.
+  2. `too deeply asleep`: it wouldn't stir even in full light, with no tip holding it back.
+  3. `too shaded`: it wouldn't stir in its own light, even with no tip holding it back.
+  4. `held back by 7`: only tips stop it stirring. That's the twig that holds it hardest, or the
+     lowest number on a tie.
+  5. `no sugar left`: the summer has opened all the buds that it can pay for before this one's turn.
+  6. `hemmed in`: its turn comes, and there's no room.
 - Sugar comes from the roots, and from leaves on twigs and on the ends of limbs. All wood costs
   upkeep, at 1 sugar for every 2 steps, and sugar that isn't spent is lost.
 - The roots lift sap one step farther every four years, which limits how far out shoots can grow.
@@ -50,8 +53,20 @@
   list shows. The youngest goes first.
 - Half of the autumns have a breeze (force 1), a third a gale (2) and a sixth a storm (3). A festival
   year's wind is always a breeze.
+- A kite that's cut down or blown off keeps its catch points and its place in the collection, but
+  earns nothing at later festivals.
+- A winter's picture shows each cell of this summer's shoots as `+`, even if autumn will snap them. A
+  `+` covers a path's dot, but never wood, a twig or a kite. `map` and the closing picture have none.
+- The forecast names the branches that sprout, in rising order, each once, and then each awake bud that
+  stays shut, by branch and then bud. Except in year 60, it ends with next spring's catch, which
+  supposes no more moves this winter or next, and leaves out festival points.
+- `buds` numbers a bud by its step from the branch's foot, so spent buds leave gaps. The light that it
+  shows is this summer's, under this spring's catches.
+- `ahead` shows the picture, branch list and forecast that `next` would, except in year 60, which has
+  no winter after it. Both `ahead` and `buds` are free, and work with no cuts or ties left.
 - In the picture, a free twig or another kite can cover a kite. The list of branches shows them all.
 - A kite's letter goes on a dot of its path, so one that snags as it enters the picture may have none.
 - If `map` has no room to write a number in full on its branch, it says so under the picture.
 - The number of a branch that's gone is given to a later shoot.
 - A blank line does nothing, and the end of the input is the same as `quit`.
+- A game isn't saved. The same seed and the same lines replay it exactly.
