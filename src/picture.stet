@@ -1,7 +1,7 @@
 // Draws the tree's silhouette.
 import ./game { Pass }
 import ./grid { Cell, Heading, half_width, sky_height }
-import ./tree { Tree }
+import ./tree { Shoot, Tree }
 
 const dots_between_letters = 9
 
@@ -53,6 +53,14 @@ fn Canvas.draw_hill(edit self) {
   @write(Cell { x: 0, y: 1 }, "|")
 }
 
+fn Canvas.draw_shoots(edit self, tree: Tree, shoots: [Shoot]) {
+  for shoot in shoots {
+    for cell in grid.line(tree.cell_at(shoot.from), shoot.heading, shoot.length) {
+      @write(cell, "+")
+    }
+  }
+}
+
 fn Canvas.draw_wood(edit self, tree: Tree) {
   for number, branch in tree.branches {
     pattern = strokes(branch.heading)
@@ -99,7 +107,8 @@ fn Canvas.name_path(edit self, dots: [Cell], name: Str) {
 }
 
 // Nothing is drawn over a free twig, so that the picture shows every cell that could catch a kite.
-pub fn silhouette(tree: Tree, passes: [Pass]) -> List<Text> {
+// The shoots are yet to grow, so they cover only dots.
+pub fn silhouette(tree: Tree, passes: [Pass], shoots: [Shoot] = []) -> List<Text> {
   paths = passes.map(pass => dots_along(tree, pass))
   var canvas = Canvas()
   canvas.draw_hill()
@@ -107,6 +116,7 @@ pub fn silhouette(tree: Tree, passes: [Pass]) -> List<Text> {
     for dot in dots { canvas.write(dot, ".") }
   }
 
+  canvas.draw_shoots(tree, shoots)
   canvas.draw_wood(tree)
   canvas.draw_kites(tree)
   canvas.draw_free_twigs(tree)

@@ -38,6 +38,25 @@ test "old wood, free twigs, kites and paths each have their own marks" {
   ]
 }
 
+test "a shoot covers a path's dot and moves its letter on, but gives way to wood, twigs and kites" {
+  var tree = young_tree()
+  _ = tree.fly(level_flight(:box, 5))
+  passes = [Pass { flight: level_flight(:diamond, 8), twig: none }]
+  shoots = [
+    Shoot { from: at(4, 1), heading: :level_left, length: 2 },
+    Shoot { from: at(3, 1), heading: :level_left, length: 2 },
+    Shoot { from: at(2, 1), heading: :steep_left, length: 2 },
+    Shoot { from: at(3, 1), heading: :steep_right, length: 2 },
+  ]
+
+  expect silhouette(tree, passes, shoots)[2..6] == [
+    ` 8 a . . . . . . . . a . . . . . . . . ++++* a . . . . . a . . . . . . . . a`,
+    `                                    +     *`,
+    ` 6                                   \   *****`,
+    `                                    ++[]*`,
+  ]
+}
+
 test "the map writes each branch's number on it" {
   expect map(young_tree())[..7] == [
     `10                                         6 4`,
@@ -152,9 +171,9 @@ test "two kites that take the same path each keep a letter" {
 
 test "every kite in the forecast has its letter in the picture, and only on its own path" {
   for game in winters(each(0..8)) {
-    passes = game.forecast().passes
-    rows = silhouette(game.tree, passes)
-    for order, pass in passes {
+    coming = game.forecast()
+    rows = silhouette(game.tree, coming.passes, coming.growth.shoots)
+    for order, pass in coming.passes {
       name = "abcd"[order]
       on_path =
         pass.flight.path.count(cell => rows.get(rows.size - 1 - cell.y)?.get(cell.x + 39) == name)

@@ -149,9 +149,14 @@ fn allowance(game: Game) -> Text {
 
 fn banner(title: Str) -> Text { "== {title} ".pad_end(page_width, '=') }
 
+fn winter_picture(game: Game) -> List<Text> {
+  coming = game.forecast()
+  picture.silhouette(game.tree, coming.passes, coming.growth.shoots)
+}
+
 pub fn winter(game: Game) -> List<Text> {
   ["", banner("Winter of year {game.year} of {last_year} == {points(game.score())}")]
-    + picture.silhouette(game.tree, game.forecast().passes)
+    + winter_picture(game)
     + branch_list(game.tree)
     + collection_summary(game)
     + [festival_notice(game.year)]
@@ -161,7 +166,7 @@ pub fn winter(game: Game) -> List<Text> {
 
 // Shows what a move has changed, without the rest of the winter's page.
 pub fn after_move(news: [Text], game: Game) -> List<Text> {
-  picture.silhouette(game.tree, game.forecast().passes) + news + forecast(game) + [allowance(game)]
+  winter_picture(game) + news + forecast(game) + [allowance(game)]
 }
 
 pub fn year(past: Year) -> List<Text> {

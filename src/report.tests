@@ -1,4 +1,5 @@
-import ./samples { at, level_flight, winters, young_tree }
+import ./grid { Cell }
+import ./samples { at, cells_marked, level_flight, winters, young_tree }
 
 test "the list gives each branch's number, parent, age, height and kite, down the columns" {
   var tree = young_tree()
@@ -163,7 +164,8 @@ fn shows(page: [Text], part: [Text]) -> Bool {
 test "each winter shows the silhouette, every numbered branch, the collection and the forecast" {
   for game in winters(each(0..2)) {
     page = winter(game)
-    expect shows(page, picture.silhouette(game.tree, game.forecast().passes))
+    coming = game.forecast()
+    expect shows(page, picture.silhouette(game.tree, coming.passes, coming.growth.shoots))
     expect game.tree.branches.all((number, _) => {
       shows(page, [branch_entry(game.tree, number).trim_end()])
     })
@@ -175,4 +177,28 @@ test "each winter shows the silhouette, every numbered branch, the collection an
     expect shows(last_page, picture.silhouette(game.tree, []))
     expect shows(last_page, collection_summary(game))
   }
+}
+
+test "the pluses are the cells that new wood then fills, but for any that a kite hides" {
+  var snapped = 0
+  for seed in 0..4 {
+    for game in winters(seed) {
+      var later = copy game, grown = copy game.tree
+      grown.grow(later.pass_year().growth.shoots)
+      new = grown.branches.keys().filter(number => not game.tree.branches.has(number))
+      snapped += new.count(number => not later.tree.branches.has(number))
+
+      hidden = game.tree.branches.filter_map((number, branch) => {
+        left_half = game.tree.kite_cell(number, try branch.snag)
+        Cell { ..left_half, x: left_half.x + 1 }
+      })
+
+      cells = new.flat_map(number => grown.cells_of(number)).filter(cell => not hidden.has(cell))
+      expect cells_marked(winter(game), '+') == Set.of(cells)
+      expect cells_marked(picture.map(game.tree), '+').is_empty()
+      expect cells_marked(ending(game), '+').is_empty()
+    }
+  }
+
+  expect snapped > 0
 }

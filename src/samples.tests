@@ -39,6 +39,19 @@ pub fn level_flight(kind: Kind, height: Int) -> Flight {
   Flight { kite: Kite { kind, color: :red, owner: "Ada" }, path }
 }
 
+// Returns the cells that have a mark, in the picture on a page.
+pub fn cells_marked(page: [Text], mark: u8) -> Set<Cell> {
+  grass = page.find_where(line => line.contains(`_/|\_.,`)) else panic("the page has no picture")
+  var cells = Set<Cell>()
+  for row, line in page[..grass] {
+    for column, byte in line.bytes {
+      if byte == mark { cells.add(Cell { x: column - 39, y: grass - row }) }
+    }
+  }
+
+  cells
+}
+
 // Plays a whole game with random cuts and ties, and returns it as each winter ends.
 pub fn winters(seed: Int) -> List<Game> {
   var game = Game(seed), rng = random.new(seed), ended = List<Game>()

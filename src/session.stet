@@ -152,6 +152,7 @@ fn help() -> List<Text> {
     Summer: Leaves make sugar, and the buds in the best light spend it on shoots.
       A growing tip holds back the buds below it, and less so if it's tied down.
       Old buds sleep until a cut wakes them. Kites shade the leaves.
+      This summer's shoots are drawn as +. They catch nothing this spring.
     Autumn: The wind pulls on the kites, and snaps a limb that holds too many.
     Score: A kite scores when it's caught, and again at each festival, every tenth
       year, if it's still hanging.

@@ -1,4 +1,5 @@
 import ./grid { Cell }
+import ./samples { cells_marked }
 
 fn after(lines: [Str]) -> Session {
   var session = Session(1)
@@ -148,4 +149,19 @@ test "a move, or its undoing, shows the picture and the forecast of the tree as 
   drawing = reply.cut_text("\nYou ").0
   expect page.contains(drawing) and not stale.contains(drawing)
   expect reply.cut_text("If you do nothing more:").1 is some(forecast) and page.ends_with(forecast)
+}
+
+// Plays the lines in a new game with seed 7, and returns the answer to the last.
+fn last_answer(lines: [Str]) -> List<Text> {
+  var session = Session(7), answer = List<Text>()
+  for line in lines { answer = session.answer(line) }
+  answer
+}
+
+test "the picture shows the summer's shoots, and follows a cut and its undoing" {
+  from_the_tip = Set.of(List.filled_by(4, at => Cell { x: at - 1, y: at + 7 }))
+  expect cells_marked(Session(7).opening(), '+') == from_the_tip
+  expect cells_marked(last_answer(["cut 2", "undo"]), '+') == from_the_tip
+  expect cells_marked(last_answer(["cut 2"]), '+')
+    == Set.of(List.filled_by(8, at => Cell { x: -1 - at, y: 4 + at / 2 }))
 }
