@@ -107,7 +107,10 @@ pub fn tie(number: Number, tree: Tree) -> List<Text> {
 fn growth_forecast(growth: Growth) -> Text {
   start = "Summer's {growth.sugar} sugar"
   if not growth.shoots.is_empty() {
-    "{start} grows {growth.shoots.size.with_noun("shoot", "shoots")}."
+    var branches = growth.shoots.map(shoot => shoot.from.branch).sorted()
+    branches.dedup()
+    count = growth.shoots.size.with_noun("shoot", "shoots")
+    "{start} grows {count} (+), on {listed(branches.map(number => "{number}"))}."
   } else if growth.sugar < summer.sugar_per_bud {
     "{start} is too little for a shoot. Cut shade or old wood."
   } else {

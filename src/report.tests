@@ -1,5 +1,6 @@
 import ./grid { Cell }
 import ./samples { at, cells_marked, level_flight, winters, young_tree }
+import ./tree { Shoot }
 
 test "the list gives each branch's number, parent, age, height and kite, down the columns" {
   var tree = young_tree()
@@ -22,6 +23,15 @@ test "a cut says what fell and where the buds woke" {
 test "a summer with no growth comes with advice" {
   expect growth_forecast(Growth { sugar: 27, shoots: [] }).ends_with("Cut shade or old wood.")
   expect growth_forecast(Growth { sugar: 28, shoots: [] }).ends_with("wake buds that have room.")
+}
+
+test "the branches that sprout are named in rising order, each once" {
+  shoots = [at(12, 1), at(3, 2), at(12, 3), at(9, 1)].map(from => {
+    Shoot { from, heading: :upright, length: 2 }
+  })
+
+  expect growth_forecast(Growth { sugar: 112, shoots })
+    == "Summer's 112 sugar grows 4 shoots (+), on 3, 9 and 12."
 }
 
 test "a long sentence breaks between words" {

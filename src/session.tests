@@ -165,3 +165,14 @@ test "the picture shows the summer's shoots, and follows a cut and its undoing" 
   expect cells_marked(last_answer(["cut 2"]), '+')
     == Set.of(List.filled_by(8, at => Cell { x: -1 - at, y: 4 + at / 2 }))
 }
+
+test "the forecast names the branches that sprout, even one that autumn then takes" {
+  (lines, told) = each(
+    ("look", "Summer's 54 sugar grows 1 shoot (+), on 2."),
+    ("cut 2", "Summer's 50 sugar grows 1 shoot (+), on 1."),
+    ("next 5,cut 3", "Summer's 61 sugar grows 2 shoots (+), on 1 and 7."),
+    ("next 12", "Summer's 76 sugar grows 2 shoots (+), on 16."),
+    ("cut 2,next 5", "Summer's 68 sugar grows 2 shoots (+), on 5 and 9."),
+  )
+  expect last_answer(lines.split(',').list()).has("  {told}")
+}
