@@ -272,3 +272,11 @@ pub fn Game.forecast(self) -> Year {
   var future = copy self
   future.pass_year()
 }
+
+// Returns the game as next winter would find it if the player did nothing more. The last year has
+// no winter after it.
+pub fn Game.next_winter(self) -> Game? {
+  var future = copy self
+  _ = future.pass_year()
+  if future.is_over() { none } else { some(future) }
+}

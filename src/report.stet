@@ -118,6 +118,12 @@ fn growth_forecast(growth: Growth) -> Text {
   }
 }
 
+fn next_spring_forecast(passes: [Pass]) -> Text {
+  caught = passes.filter(pass => pass.twig is not none)
+  worth = caught.sum(pass => pass.flight.kite.kind.points)
+  "Next spring would catch {caught.size} of {passes.size} kites ({points(worth)})."
+}
+
 fn forecast(game: Game) -> List<Text> {
   coming = game.forecast()
   var lines: List<Text> = ["If you do nothing more:"]
@@ -135,6 +141,10 @@ fn forecast(game: Game) -> List<Text> {
     lines.push(
       "  Autumn's {coming.wind.name} SNAPS branch {broken.branch}, taking {branch_count} and {kite_count}."
     )
+  }
+
+  if game.next_winter() is some(later) {
+    lines.push("  {next_spring_forecast(later.forecast().passes)}")
   }
 
   lines

@@ -78,7 +78,7 @@ test "the forecast names the twig that each kite then hangs on, and every branch
       expect numbers_after(summer_line, "Summer's ") == [past.growth.sugar]
       expect (numbers_after(summer_line, " grows ").first() else 0) == past.growth.shoots.size
 
-      autumn = lines[past.passes.size + 1..]
+      autumn = lines[past.passes.size + 1..lines.size - if game.year < 60 { 1 } else { 0 }]
       expect autumn.all(line => line.starts_with("  Autumn's {past.wind.name} "))
       text = unwrapped(autumn)
       expect text.contains("does no harm") == past.breaks.is_empty()
@@ -92,6 +92,23 @@ test "the forecast names the twig that each kite then hangs on, and every branch
   }
 
   expect caught > 100 and most_breaks >= 2
+}
+
+test "next spring's catch is what a second idle year adds to the collection, and to the score" {
+  for game in winters(each(0..4)) {
+    lines = forecast(game)
+    expect unwrapped(lines).count("Next spring") == if game.year < 60 { 1 } else { 0 }
+    if game.year == 60 { continue }
+
+    var later = copy game
+    _ = later.pass_year()
+    before = copy later
+    _ = later.pass_year()
+    caught = later.collection.size - before.collection.size
+    flown = if before.year % 10 == 0 { 4 } else { 3 }
+    gained = later.score() - before.score() - (later.festival_points - before.festival_points)
+    expect lines.last() == "  Next spring would catch {caught} of {flown} kites ({gained} points)."
+  }
 }
 
 test "a year's story tells its catches, its breaks, and no more sugar spent than there was" {

@@ -176,3 +176,15 @@ test "the forecast names the branches that sprout, even one that autumn then tak
   )
   expect last_answer(lines.split(',').list()).has("  {told}")
 }
+
+test "the forecast ends with next spring's catch, except in the last year" {
+  (lines, ending) = each(
+    ("look", "Next spring would catch 1 of 3 kites (6 points)."),
+    ("cut 2", "Next spring would catch 1 of 3 kites (5 points)."),
+    ("next 5,cut 3", "Next spring would catch 2 of 3 kites (7 points)."),
+    ("cut 2,next 5", "Next spring would catch 1 of 3 kites (6 points)."),
+    ("next 8", "Next spring would catch 2 of 4 kites (17 points)."),
+    ("next 8,next 51", "Autumn's breeze does no harm."),
+  )
+  expect last_answer(lines.split(',').list()).last_items(2)[0] == "  {ending}"
+}
