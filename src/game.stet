@@ -4,9 +4,9 @@ import ./grid { Cell, Pull, point_of }
 import ./kites { Flight, Kite }
 import ./light
 import ./storm { Break, Wind, has_blown, is_next_to_snap }
-import ./summer { Growth, has_grown }
+import ./summer { Growth, Prospect, has_grown }
 import ./tree {
-  Cut, Joint, Number, Tree, can_tie, has_bud, has_no_free_twig_at, has_same_wood, has_woken,
+  Bud, Cut, Joint, Number, Tree, can_tie, has_bud, has_no_free_twig_at, has_same_wood, has_woken,
   is_cell_of, is_free_twig, is_limb, is_tied, is_without_limb, keeps_other_buds,
   kites_move_no_joint, place_of, trunk,
 }
@@ -200,11 +200,15 @@ spec fn points_on(tree: Tree) -> Int {
 pub data Year {
   number: Int,
   passes: List<Pass>,
+  in_spring: Tree,  // with the kites that it has just caught, as the summer finds it
   festival_points: Int?,
   growth: Growth,
   wind: Wind,
   breaks: List<Break>,
 }
+
+// Says how much light one of the winter's buds gets this summer, and what comes of it.
+pub fn Year.prospect(self, bud: Bud) -> Prospect { summer.prospect(@in_spring, @growth, bud) }
 
 // Ends the winter, and plays out the spring's kites, the summer's growth and the autumn's wind.
 pub fn Game.pass_year(edit self) -> Year {
@@ -218,14 +222,15 @@ pub fn Game.pass_year(edit self) -> Year {
 
   // The tree has one spring, one summer and one autumn, as the result tells them, and nothing else
   // happens to it. The kites that hang on it in spring count for both the sugar and the festival.
-  claim any in_spring: Tree, in_summer: Tree {
-    has_caught(in_spring, old @tree, result.passes)
-      and has_grown(in_summer, in_spring, result.growth)
+  claim has_caught(result.in_spring, old @tree, result.passes)
+  claim any in_summer: Tree {
+    has_grown(in_summer, result.in_spring, result.growth)
       and has_blown(@tree, in_summer, result.wind, result.breaks)
-      and result.growth.sugar == light.spare_sugar(in_spring)
-      and (result.festival_points else 0)
-        == if old @year % 10 == 0 { points_on(in_spring) } else { 0 }
   }
+
+  claim result.growth.sugar == light.spare_sugar(result.in_spring)
+  claim (result.festival_points else 0)
+    == if old @year % 10 == 0 { points_on(result.in_spring) } else { 0 }
 
   // However many branches break, each was the next to give way in this year's wind.
   spec wind = weather_in(old @year, old @seed).wind
@@ -245,6 +250,7 @@ pub fn Game.pass_year(edit self) -> Year {
   number = @year
   weather = weather_in(number, @seed)
   passes = fly_kites(edit @tree, weather.flights)
+  in_spring = copy @tree
   @collection.append(catches(passes, number))
 
   festival_points = if kites.is_festival(number) { some(@hanging_points()) } else { none }
@@ -257,7 +263,7 @@ pub fn Game.pass_year(edit self) -> Year {
   @year += 1
   @cuts_left = cuts_each_winter
   @ties_left = ties_each_winter
-  Year { number, passes, festival_points, growth, wind: weather.wind, breaks }
+  Year { number, passes, in_spring, festival_points, growth, wind: weather.wind, breaks }
 }
 
 // What the kites on the tree would score again at a festival.

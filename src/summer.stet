@@ -3,7 +3,7 @@ import random { Rng }
 import ./grid { Cell, Heading }
 import ./light { Canopy }
 import ./tree {
-  Bud, Joint, Shoot, Tree, has_bud, has_budded, has_only_sprouted, has_shoots, is_below,
+  Bud, Joint, Number, Shoot, Tree, has_bud, has_budded, has_only_sprouted, has_shoots, is_below,
   total_length,
 }
 
@@ -46,22 +46,40 @@ spec fn is_under_growing_tip(tree: Tree, joint: Joint) -> Bool {
   }
 }
 
-// Each twig's tip suppresses the joints on its way down to the roots, the nearest ones most.
-fn suppression(tree: Tree) -> Map<Joint, Int> {
-  claim every joint, _ in result { is_under_growing_tip(tree, joint) }
+// How hard one twig's tip holds back one joint.
+data Hold { twig: Number, joint: Joint, strength: Int }
 
-  var held = Map<Joint, Int>()
+// Each twig's tip suppresses the joints on its way down to the roots, the nearest ones most.
+fn holds(tree: Tree) -> List<Hold> {
+  claim every hold in result { is_under_growing_tip(tree, hold.joint) }
+
+  var found = List<Hold>()
   for number, branch in tree.branches {
     tip = Joint { branch: number, step: branch.length }
     if not (tree.is_twig(branch) and is_tip(tree, tip)) { continue }
     for distance, joint in tree.joints_below(tip) {
       if distance > 0 {
-        held.get_or_insert(joint, 0) += dominance(branch.heading) / (distance + 1)
+        strength = dominance(branch.heading) / (distance + 1)
+        found.push(Hold { twig: number, joint, strength })
       }
     }
   }
 
+  found
+}
+
+// Adds up the holds on each joint.
+fn suppression(tree: Tree) -> Map<Joint, Int> {
+  claim every joint, _ in result { is_under_growing_tip(tree, joint) }
+
+  var held = Map<Joint, Int>()
+  for hold in holds(tree) { held.get_or_insert(hold.joint, 0) += hold.strength }
   held
+}
+
+// Returns the twig that holds a joint back hardest, or the lowest number of several that tie.
+fn hardest_holder(tree: Tree, joint: Joint) -> Number? {
+  holds(tree).filter(hold => hold.joint == joint).min_by(hold => (-hold.strength, hold.twig))?.twig
 }
 
 // A tree with little wood left stirs even its oldest buds, so that a storm can't end the game.
@@ -146,30 +164,37 @@ fn choose_heading(
 // A bud that will open, with the most that its shoot has room for.
 data Opening { joint: Joint, heading: Heading, vigor: Int, room: Int }
 
+// The buds that had a turn at the sugar: those that open, and those that found no room.
+data Turns { openings: List<Opening>, hemmed_in: List<Joint> }
+
 // Opens up to `wanted` buds, the strongest first, passing over any that are hemmed in or too far
 // from the roots.
-fn open_buds(tree: Tree, wanted: Size, edit rng: Rng) -> List<Opening> {
-  claim result.size <= wanted
-  claim every opening in result {
+fn open_buds(tree: Tree, wanted: Size, edit rng: Rng) -> Turns {
+  claim result.openings.size <= wanted
+  claim every opening in result.openings {
     has_bud(tree.buds, opening.joint) and opening.room <= longest_shoot
   }
 
   canopy = Canopy(tree)
   var taken = Set.of(tree.branches.keys().flat_map(number => tree.cells_of(number)))
-  var openings = List<Opening>()
+  var openings = List<Opening>(), hemmed_in = List<Joint>()
   for bud in contenders(tree, canopy) {
     if openings.size == wanted { break }
     reach = reach_past(tree, bud.joint)
     if reach < shortest_shoot { continue }
     foot = tree.cell_at(bud.joint)
     parent = tree.branches[bud.joint.branch].heading
-    heading = choose_heading(parent, foot, taken, canopy, edit rng) else continue
+    heading = choose_heading(parent, foot, taken, canopy, edit rng) else {
+      hemmed_in.push(bud.joint)
+      continue
+    }
+
     steps = min(room(taken, foot, heading), reach)
     taken.extend(grid.line(foot, heading, steps))
     openings.push(Opening { joint: bud.joint, heading, vigor: bud.vigor, room: steps })
   }
 
-  openings
+  Turns { openings, hemmed_in }
 }
 
 // Gives each opening the shortest shoot, and then deals out the other steps one at a time, each to
@@ -208,7 +233,11 @@ fn share_out(openings: [Opening], steps: Int) -> List<Shoot> {
   shoots
 }
 
-pub data Growth { sugar: Size, shoots: List<Shoot> }
+pub data Growth {
+  sugar: Size,
+  shoots: List<Shoot>,
+  hemmed_in: List<Joint> = [],  // the buds whose turn came, but that had no room
+}
 
 // Says that `after` is `before` one summer on, with new wood that the sugar paid for, at 10 a step.
 pub spec fn has_grown(after: Tree, before: Tree, growth: Growth) -> Bool {
@@ -226,8 +255,41 @@ pub fn pass(edit tree: Tree, edit rng: Rng) -> Growth {
   claim every shoot in result.shoots { 2 <= shoot.length <= 4 }
 
   sugar = light.spare_sugar(tree)
-  openings = open_buds(tree, sugar / sugar_per_bud, edit rng)
-  shoots = share_out(openings, sugar / sugar_per_step)
+  turns = open_buds(tree, sugar / sugar_per_bud, edit rng)
+  shoots = share_out(turns.openings, sugar / sugar_per_step)
   tree.grow(shoots)
-  Growth { sugar, shoots }
+  Growth { sugar, shoots, hemmed_in: turns.hemmed_in }
+}
+
+// What a summer does with a bud. One that stays shut has the first of these reasons that's true.
+pub type Fate =
+  | grows(Shoot)
+  | too_far
+  | too_deeply_asleep
+  | too_shaded
+  | held_back(Number)
+  | no_sugar_left
+  | hemmed_in
+
+pub data Prospect { sunlight: Int, fate: Fate }
+
+// Explains a summer's growth for one bud. The tree is the one that the summer began with.
+pub fn prospect(tree: Tree, growth: Growth, bud: Bud) -> Prospect {
+  sunlight = Canopy(tree).light_at(tree.cell_at(bud.joint))
+  Prospect { sunlight, fate: fate_of(tree, growth, bud, sunlight) }
+}
+
+fn fate_of(tree: Tree, growth: Growth, bud: Bud, sunlight: Int) -> Fate {
+  if growth.shoots.first_where(shoot => shoot.from == bud.joint) is some(shoot) {
+    return :grows(shoot)
+  }
+
+  if reach_past(tree, bud.joint) < shortest_shoot { return :too_far }
+  if vigor(tree, bud, light.full_light, 0) <= 0 { return :too_deeply_asleep }
+  if vigor(tree, bud, sunlight, 0) <= 0 { return :too_shaded }
+  if vigor(tree, bud, sunlight, suppression(tree).get(bud.joint) else 0) <= 0 {
+    return :held_back(hardest_holder(tree, bud.joint) else panic("only a tip holds a bud back"))
+  }
+
+  if growth.hemmed_in.has(bud.joint) { :hemmed_in } else { :no_sugar_left }
 }
