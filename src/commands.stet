@@ -10,6 +10,7 @@ pub type Command =
   | tie(Number, Pull)
   | undo
   | next(Years)
+  | buds(Number)
   | look
   | map
   | kites
@@ -20,6 +21,7 @@ pub table Mistake | advice: Str {
   bad_cut         | "Name one branch to cut, as in: cut 3"
   bad_tie         | "Name a branch and left, right, up or down, as in: tie 3 down"
   bad_next        | "Give a number of years from 1 to 60, as in: next 5"
+  bad_buds        | "Name one branch, as in: buds 3"
   unknown         | "That isn't a command. Type help to see them."
 }
 
@@ -42,6 +44,8 @@ pub fn parse(line: Str) -> Command? {
       :next(Years.of(count) else fail Mistake.bad_next)
     }
     ["next" | "n", ..] => fail Mistake.bad_next
+    ["buds" | "b", number] => :buds(number.to_int() else fail Mistake.bad_buds)
+    ["buds" | "b", ..] => fail Mistake.bad_buds
     ["undo" | "u"] => :undo
     ["look" | "l"] => :look
     ["map" | "m"] => :map
@@ -57,6 +61,7 @@ test "commands are read in any case and spacing, and by their first letters" {
   expect parse(each("tie 4 down", "t 4 Down")) == :tie(4, :down)
   expect parse(each("next", "n", "next 1")) == :next(1)
   expect parse("next 60") == :next(60)
+  expect parse(each("buds 3", "B 3")) == :buds(3)
   expect parse(each("", " \t")) is none
 }
 
@@ -69,5 +74,6 @@ test "a line that's wrong says how" {
   expect parse(each("cut", "cut x", "cut 1 2", "cut 99999999999999999999")) fails :bad_cut
   expect parse(each("tie", "tie 2", "tie left 2", "tie 2 sideways")) fails :bad_tie
   expect parse(each("next 0", "next -1", "next 61", "next year", "next 1 2")) fails :bad_next
+  expect parse(each("buds", "b", "buds x", "buds 1.5", "buds 1 2")) fails :bad_buds
   expect parse(each("prune 2", "quit now", "é")) fails :unknown
 }

@@ -1,9 +1,10 @@
 // Puts the game into words.
 import ./game { Catch, Game, Pass, Year, last_year }
+import ./grid { Heading }
 import ./kites { Kind, Kite }
 import ./picture
-import ./summer { Growth }
-import ./tree { Cut, Fallen, Joint, Number, Tree }
+import ./summer { Fate, Growth }
+import ./tree { Cut, Fallen, Joint, Number, Refusal, Tree }
 
 const page_width = 78
 const branches_per_line = 3
@@ -99,8 +100,35 @@ pub fn cut(number: Number, done: Cut) -> List<Text> {
   wrapped("You cut {limb_words(number, done.fallen)}. {waking}")
 }
 
+fn heading_words(heading: Heading) -> Text { heading.name.replace("_", " ") }
+
 pub fn tie(number: Number, tree: Tree) -> List<Text> {
-  ["You tie branch {number}, which is now {tree.branches[number].heading.name.replace("_", " ")}."]
+  ["You tie branch {number}, which is now {heading_words(tree.branches[number].heading)}."]
+}
+
+fn fate_words(fate: Fate) -> Text {
+  match fate {
+    :grows(shoot) => "grows {shoot.length} steps, {heading_words(shoot.heading)}"
+    :too_far => "too far from the roots"
+    :too_deeply_asleep => "too deeply asleep"
+    :too_shaded => "too shaded"
+    :held_back(twig) => "held back by {twig}"
+    :no_sugar_left => "no sugar left"
+    :hemmed_in => "hemmed in"
+  }
+}
+
+// Lists a branch's buds from foot to tip, with what this summer will do with each.
+pub fn buds(game: Game, number: Number) -> List<Text> {
+  if not game.tree.branches.has(number) { fail Refusal.no_such_branch }
+  coming = game.forecast()
+  on_branch = game.tree.buds.filter(bud => bud.joint.branch == number)
+  on_branch.sorted_by(bud => bud.joint.step).map(bud => {
+    prospect = coming.prospect(bud)
+    awake = if bud.is_awake { ", awake" } else { "" }
+    facts = "height {game.tree.cell_at(bud.joint).y}, light {prospect.sunlight}{awake}"
+    "Bud {bud.joint.step} ({facts}): {fate_words(prospect.fate)}."
+  })
 }
 
 // When nothing will grow, this says what the player could do about it.

@@ -58,7 +58,10 @@ table explain_refusal(refusal: Refusal) -> Str {
 }
 
 fn Session.obey(edit self, command: Command) -> List<Text> {
-  claim if fails or command is :look | :map | :kites | :help { identical(self, old self) }
+  claim if fails or command is :buds(_) | :look | :map | :kites | :help {
+    identical(self, old self)
+  }
+
   claim @game.year
     == if command is :next(years) { min(old @game.year + years, 61) } else { old @game.year }
 
@@ -66,6 +69,7 @@ fn Session.obey(edit self, command: Command) -> List<Text> {
   claim succeeds == match command {
     :cut(number) => allows_cut(old @game, number)
     :tie(number, pull) => allows_tie(old @game, number, pull)
+    :buds(number) => (old @game).tree.branches.has(number)
     else => true
   }
 
@@ -88,6 +92,7 @@ fn Session.obey(edit self, command: Command) -> List<Text> {
     :tie(number, pull) => @tie(number, pull)
     :undo => @undo()
     :next(years) => @pass(years)
+    :buds(number) => report.buds(@game, number)
     :look => report.winter(@game)
     :map => picture.map(@game.tree)
     :kites => report.collection(@game)
@@ -142,6 +147,7 @@ fn help() -> List<Text> {
       tie N WAY  bend branch N a notch left, right, up or down ({ties_each_winter} ties each winter)
       undo       take back this winter's last cut or tie
       next [N]   let one year pass, or N of them
+      buds N     list branch N's buds, and what each will do this summer (free)
       map        draw the tree with its branches' numbers
       look       show this winter's page again
       kites      list the collection
@@ -153,6 +159,13 @@ fn help() -> List<Text> {
       A growing tip holds back the buds below it, and less so if it's tied down.
       Old buds sleep until a cut wakes them. Kites shade the leaves.
       This summer's shoots are drawn as +. They catch nothing this spring.
+      A bud that stays shut gives one of these reasons. Here's what you can do:
+        too far from the roots  Wake lower buds, or wait for the roots to spread.
+        too deeply asleep       Wake it, by cutting a branch just above it.
+        too shaded              Cut or tie aside what shades it, or wake it.
+        held back by 7          Cut twig 7 or tie it down, or wake the bud.
+        no sugar left           Cut shade, old wood or stronger buds, or wake it.
+        hemmed in               Cut or tie aside the wood around it.
     Autumn: The wind pulls on the kites, and snaps a limb that holds too many.
     Score: A kite scores when it's caught, and again at each festival, every tenth
       year, if it's still hanging.

@@ -22,6 +22,10 @@ test "a line that's refused says why, and changes nothing" {
     ("cut 1", "The trunk can't be cut or tied."),
     ("cut -4", "There's no branch with that number. Type map to see them."),
     ("tie 2 left", "You have no ties left this winter."),
+    ("buds 9", "There's no branch with that number. Type map to see them."),
+    ("buds", "Name one branch, as in: buds 3"),
+    ("buds x", "Name one branch, as in: buds 3"),
+    ("buds 1 2", "Name one branch, as in: buds 3"),
     ("dance", "That isn't a command. Type help to see them."),
   )
   var session = after(["tie 3 down", "tie 3 up"])
@@ -31,7 +35,7 @@ test "a line that's refused says why, and changes nothing" {
 
 test "looking changes nothing, and fits the terminal" {
   var session = after(["next 12"])
-  shown = session.answer(each("look", "map", "kites", "help"))
+  shown = session.answer(each("buds 1", "look", "map", "kites", "help"))
   expect not shown.is_empty() and shown.all(line => line.size < 80)
   expect session == after(["next 12"])
 }
@@ -187,4 +191,44 @@ test "the forecast ends with next spring's catch, except in the last year" {
     ("next 8,next 51", "Autumn's breeze does no harm."),
   )
   expect last_answer(lines.split(',').list()).last_items(2)[0] == "  {ending}"
+}
+
+test "buds gives each bud's height, light and fate, and follows the winter's moves" {
+  expect last_answer(["buds 2"]) == [
+    "Bud 1 (height 5, light 88): no sugar left.",
+    "Bud 2 (height 6, light 100): grows 4 steps, steep right.",
+  ]
+  expect last_answer(["buds 1"]).last() == "Bud 3 (height 4, light 50): held back by 2."
+  expect last_answer(["tie 3 down", "buds 1"]).last()
+    == "Bud 3 (height 4, light 61): no sugar left."
+  expect last_answer(["cut 2", "b 1"]) == [
+    "Bud 1 (height 2, light 57): no sugar left.",
+    "Bud 2 (height 3, light 57, awake): grows 4 steps, slanting left.",
+    "Bud 3 (height 4, light 57, awake): no sugar left.",
+  ]
+}
+
+test "an older tree has other reasons, and gaps where its buds are spent" {
+  trunk = last_answer(["next 12", "buds 1"])
+  expect trunk.size == 3 and trunk.all(line => line.ends_with("): too deeply asleep."))
+  expect last_answer(["next 12", "buds 10"]).map(line => copy line[..6]) == ["Bud 1 ", "Bud 3 "]
+  expect last_answer(["next 12", "buds 11"]) == [
+    "Bud 1 (height 6, light 38): too shaded.",
+    "Bud 2 (height 7, light 50): held back by 11.",
+    "Bud 3 (height 8, light 72): too far from the roots.",
+  ]
+}
+
+test "help explains the buds, the plus and each reason" {
+  topic = each(
+    "buds N",
+    "drawn as +",
+    "too far from the roots",
+    "too deeply asleep",
+    "too shaded",
+    "held back by",
+    "no sugar left",
+    "hemmed in",
+  )
+  expect help().any(line => line.contains(topic))
 }
