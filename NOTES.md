@@ -32,8 +32,8 @@ None.
   holds no buds back, and nor does a stub whose end bud is spent.
 - A shoot is 2 to 4 steps long, at 10 sugar a step, and one bud opens for each 28 sugar. Even a woken
   bud stays shut if it's hemmed in, or if stronger buds take the sugar.
-- A bud that stays shut gives the first of these reasons that's true. A woken one always stirs, so it
-  can only give the first or one of the last two.
+- A bud that stays shut gives the first of these reasons that's true. A woken one always stirs, and is
+  in the roots' reach, so it can only give one of the last two.
   1. `too far from the roots`: sap can't reach even the shortest shoot.
   2. `too deeply asleep`: it wouldn't stir even in full light, with no tip holding it back.
   3. `too shaded`: it wouldn't stir in its own light, even with no tip holding it back.

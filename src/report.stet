@@ -146,6 +146,15 @@ fn growth_forecast(growth: Growth) -> Text {
   }
 }
 
+fn shut_bud_forecasts(tree: Tree, coming: Year) -> List<Text> {
+  awake = tree.buds.filter(bud => bud.is_awake)
+  awake.sorted_by(bud => (bud.joint.branch, bud.joint.step)).filter_map(bud => {
+    fate = coming.prospect(bud).fate
+    if fate is :grows(_) { return none }
+    "Bud {bud.joint.step} on branch {bud.joint.branch} is awake, but stays shut: {fate_words(fate)}."
+  })
+}
+
 fn next_spring_forecast(passes: [Pass]) -> Text {
   caught = passes.filter(pass => pass.twig is not none)
   worth = caught.sum(pass => pass.flight.kite.kind.points)
@@ -162,6 +171,7 @@ fn forecast(game: Game) -> List<Text> {
   }
 
   lines.push("  {growth_forecast(coming.growth)}")
+  for line in shut_bud_forecasts(game.tree, coming) { lines.push("  {line}") }
   if coming.breaks.is_empty() { lines.push("  Autumn's {coming.wind.name} does no harm.") }
   for broken in coming.breaks {
     kite_count = broken.fallen.kites.size.with_noun("kite", "kites")

@@ -1,6 +1,6 @@
 import ./grid { Cell }
 import ./samples { at, cells_marked, level_flight, winters, young_tree }
-import ./tree { Shoot }
+import ./tree { Bud, Shoot }
 
 test "the list gives each branch's number, parent, age, height and kite, down the columns" {
   var tree = young_tree()
@@ -78,7 +78,11 @@ test "the forecast names the twig that each kite then hangs on, and every branch
       expect numbers_after(summer_line, "Summer's ") == [past.growth.sugar]
       expect (numbers_after(summer_line, " grows ").first() else 0) == past.growth.shoots.size
 
-      autumn = lines[past.passes.size + 1..lines.size - if game.year < 60 { 1 } else { 0 }]
+      shut = game.tree.buds.count(bud => {
+        bud.is_awake and past.growth.shoots.all(shoot => shoot.from != bud.joint)
+      })
+
+      autumn = lines[past.passes.size + 1 + shut..lines.size - if game.year < 60 { 1 } else { 0 }]
       expect autumn.all(line => line.starts_with("  Autumn's {past.wind.name} "))
       text = unwrapped(autumn)
       expect text.contains("does no harm") == past.breaks.is_empty()
@@ -92,6 +96,43 @@ test "the forecast names the twig that each kite then hangs on, and every branch
   }
 
   expect caught > 100 and most_breaks >= 2
+}
+
+test "the forecast lists just the awake buds that grow nothing, by branch and then bud" {
+  var reasons = Set<Text>(), most = 0
+  for seed in 0..4 {
+    for winter in winters(seed) {
+      // Cutting the newest branches, which have the reused numbers, wakes buds out of order.
+      var game = copy winter
+      for number in game.tree.branches.keys().last_items(3) {
+        _ = game.cut(number) catch _ {}
+      }
+
+      shoots = game.forecast().growth.shoots
+      var expected = List<Text>()
+      for number in game.tree.branches.keys().sorted() {
+        for step in 1..=4 {
+          joint = at(number, step)
+          if not game.tree.buds.has(Bud { joint, is_awake: true }) { continue }
+          if shoots.any(shoot => shoot.from == joint) { continue }
+          entry = buds(game, number).first_where(line => line.starts_with("Bud {step} ("))
+          reason = entry?.cut_text(", awake): ").1 else panic("buds doesn't show it as awake")
+          expected.push("  Bud {step} on branch {number} is awake, but stays shut: {reason}")
+          reasons.add(reason)
+        }
+      }
+
+      lines = forecast(game)
+      expect lines.filter(line => line.contains("stays shut")) == expected
+      expect lines.all(line => line.size < 80)
+      most = max(most, expected.size)
+    }
+  }
+
+  expect most >= 4
+
+  // A woken bud always stirs, and sap reaches it, as it did the branch that was cut above it.
+  expect reasons.keys().sorted() == ["hemmed in.", "no sugar left."]
 }
 
 test "next spring's catch is what a second idle year adds to the collection, and to the score" {

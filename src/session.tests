@@ -232,3 +232,14 @@ test "help explains the buds, the plus and each reason" {
   )
   expect help().any(line => line.contains(topic))
 }
+
+test "the forecast says why a woken bud stays shut" {
+  expect last_answer(["cut 2"]).last_items(5)[..4] == [
+    "  Summer's 50 sugar grows 1 shoot (+), on 1.",
+    "  Bud 3 on branch 1 is awake, but stays shut: no sugar left.",
+    "  Autumn's breeze does no harm.",
+    "  Next spring would catch 1 of 3 kites (5 points).",
+  ]
+  expect last_answer(["next 5", "cut 3"])
+    .has("  Bud 3 on branch 1 is awake, but stays shut: hemmed in.")
+}
