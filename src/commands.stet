@@ -11,6 +11,7 @@ pub type Command =
   | undo
   | next(Years)
   | buds(Number)
+  | ahead
   | look
   | map
   | kites
@@ -47,6 +48,7 @@ pub fn parse(line: Str) -> Command? {
     ["buds" | "b", number] => :buds(number.to_int() else fail Mistake.bad_buds)
     ["buds" | "b", ..] => fail Mistake.bad_buds
     ["undo" | "u"] => :undo
+    ["ahead" | "a"] => :ahead
     ["look" | "l"] => :look
     ["map" | "m"] => :map
     ["kites" | "k"] => :kites
@@ -62,6 +64,7 @@ test "commands are read in any case and spacing, and by their first letters" {
   expect parse(each("next", "n", "next 1")) == :next(1)
   expect parse("next 60") == :next(60)
   expect parse(each("buds 3", "B 3")) == :buds(3)
+  expect parse(each("ahead", "a")) == :ahead
   expect parse(each("", " \t")) is none
 }
 
@@ -75,5 +78,5 @@ test "a line that's wrong says how" {
   expect parse(each("tie", "tie 2", "tie left 2", "tie 2 sideways")) fails :bad_tie
   expect parse(each("next 0", "next -1", "next 61", "next year", "next 1 2")) fails :bad_next
   expect parse(each("buds", "b", "buds x", "buds 1.5", "buds 1 2")) fails :bad_buds
-  expect parse(each("prune 2", "quit now", "é")) fails :unknown
+  expect parse(each("prune 2", "quit now", "ahead 2", "é")) fails :unknown
 }

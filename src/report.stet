@@ -215,6 +215,16 @@ pub fn winter(game: Game) -> List<Text> {
     + [allowance(game)]
 }
 
+// Shows next winter as it would be, and then reminds the player that it hasn't come.
+pub fn ahead(game: Game) -> List<Text> {
+  later = game.next_winter() else return ["There is no winter after this one."]
+  [banner("Next winter, if you do nothing more")]
+    + winter_picture(later)
+    + branch_list(later.tree)
+    + forecast(later)
+    + ["It is still the winter of year {game.year}."]
+}
+
 // Shows what a move has changed, without the rest of the winter's page.
 pub fn after_move(news: [Text], game: Game) -> List<Text> {
   winter_picture(game) + news + forecast(game) + [allowance(game)]

@@ -58,7 +58,7 @@ table explain_refusal(refusal: Refusal) -> Str {
 }
 
 fn Session.obey(edit self, command: Command) -> List<Text> {
-  claim if fails or command is :buds(_) | :look | :map | :kites | :help {
+  claim if fails or command is :buds(_) | :ahead | :look | :map | :kites | :help {
     identical(self, old self)
   }
 
@@ -93,6 +93,7 @@ fn Session.obey(edit self, command: Command) -> List<Text> {
     :undo => @undo()
     :next(years) => @pass(years)
     :buds(number) => report.buds(@game, number)
+    :ahead => report.ahead(@game)
     :look => report.winter(@game)
     :map => picture.map(@game.tree)
     :kites => report.collection(@game)
@@ -148,6 +149,7 @@ fn help() -> List<Text> {
       undo       take back this winter's last cut or tie
       next [N]   let one year pass, or N of them
       buds N     list branch N's buds, and what each will do this summer (free)
+      ahead      show next winter as it will be if you do nothing more (free)
       map        draw the tree with its branches' numbers
       look       show this winter's page again
       kites      list the collection

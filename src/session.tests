@@ -1,5 +1,5 @@
 import ./grid { Cell }
-import ./samples { cells_marked }
+import ./samples { cells_marked, winters }
 
 fn after(lines: [Str]) -> Session {
   var session = Session(1)
@@ -35,7 +35,7 @@ test "a line that's refused says why, and changes nothing" {
 
 test "looking changes nothing, and fits the terminal" {
   var session = after(["next 12"])
-  shown = session.answer(each("buds 1", "look", "map", "kites", "help"))
+  shown = session.answer(each("buds 1", "ahead", "look", "map", "kites", "help"))
   expect not shown.is_empty() and shown.all(line => line.size < 80)
   expect session == after(["next 12"])
 }
@@ -219,9 +219,10 @@ test "an older tree has other reasons, and gaps where its buds are spent" {
   ]
 }
 
-test "help explains the buds, the plus and each reason" {
+test "help explains buds, ahead, the plus and each reason" {
   topic = each(
     "buds N",
+    "ahead ",
     "drawn as +",
     "too far from the roots",
     "too deeply asleep",
@@ -242,4 +243,61 @@ test "the forecast says why a woken bud stays shut" {
   ]
   expect last_answer(["next 5", "cut 3"])
     .has("  Bud 3 on branch 1 is awake, but stays shut: hemmed in.")
+}
+
+test "ahead shows the twig that a cut will grow catching a kite, and undo still takes the cut back" {
+  var session = Session(7)
+  first_page = session.opening().join("\n")
+  _ = session.answer("cut 2")
+  shown = session.answer("ahead")
+  expect shown[0] == "== Next winter, if you do nothing more " + "=".repeat(39)
+  expect shown.any(line => line.ends_with(": Rosa's red swallow (5 points) snags on twig 2."))
+  expect shown.last() == "It is still the winter of year 1."
+
+  (drawing, some(forecast)) =
+    session.answer("undo").join("\n").cut_text("You think better of it.\n") else panic("no undo")
+  expect first_page.contains("=\n{drawing}Branches") and first_page.ends_with(forecast)
+  expect forecast.ends_with("You have 3 cuts and 2 ties left this winter.")
+}
+
+test "ahead reaches the last winter, and no farther" {
+  expect last_answer(["next 58", "ahead"]).last_items(2)
+    == ["  Autumn's breeze does no harm.", "It is still the winter of year 59."]
+  expect last_answer(["next 8", "next 51", "ahead"]) == ["There is no winter after this one."]
+}
+
+test "buds and ahead work with no cuts or ties left" {
+  var session = Session(7)
+  for move in ["next 9", "tie 3 down", "tie 3 up", "cut 10", "cut 9", "cut 6"] {
+    _ = session.answer(move)
+  }
+
+  expect session.game.cuts_left == 0 and session.game.ties_left == 0
+  expect session.answer("buds 1")[0].starts_with("Bud 1 (height 2, ")
+  expect session.answer("ahead").last() == "It is still the winter of year 10."
+}
+
+// Returns the lines from the first that starts with `from`, up to the first that starts with `to`.
+fn section(page: [Text], from: Str, to: Str) -> List<Text> {
+  start = page.find_where(line => line.starts_with(from)) else panic("no line starts with {from}")
+  end = page.find_where(line => line.starts_with(to)) else panic("no line starts with {to}")
+  copy page[start..end]
+}
+
+test "in any winter, ahead shows what next then does, and looking changes nothing" {
+  for game in winters(each(0..4))[..59] {
+    var session = Session { game }
+    _ = session.answer("cut {game.tree.branches.keys().last() else 1}")
+    before = copy session
+    shown = session.answer("ahead")
+    for number in game.tree.branches.keys().last_items(3) { _ = session.answer("buds {number}") }
+    expect session == before
+    expect shown.all(line => line.size < 80)
+
+    page = session.answer("next")
+    expect shown[1..]
+      == section(page, "== Winter", "Collection:")[1..]
+        + section(page, "If you do nothing more:", "You have")
+        + ["It is still the winter of year {game.year}."]
+  }
 }
