@@ -4,7 +4,7 @@ import ./grid { Cell, Pull, point_of }
 import ./kites { Flight, Kite }
 import ./light
 import ./storm { Break, Wind, has_blown, is_next_to_snap }
-import ./summer { Growth, Prospect, has_grown }
+import ./summer { Growth, Prospect, has_grown, has_taken_turns }
 import ./tree {
   Bud, Cut, Joint, Number, Tree, can_tie, has_bud, has_no_free_twig_at, has_same_wood, has_woken,
   is_cell_of, is_free_twig, is_limb, is_tied, is_without_limb, keeps_other_buds,
@@ -208,7 +208,11 @@ pub data Year {
 }
 
 // Says how much light one of the winter's buds gets this summer, and what comes of it.
-pub fn Year.prospect(self, bud: Bud) -> Prospect { summer.prospect(@in_spring, @growth, bud) }
+pub fn Year.prospect(self, bud: Bud) -> Prospect {
+  proved require has_taken_turns(@in_spring, @growth) and @in_spring.buds.has(bud)
+
+  summer.prospect(@in_spring, @growth, bud)
+}
 
 // Ends the winter, and plays out the spring's kites, the summer's growth and the autumn's wind.
 pub fn Game.pass_year(edit self) -> Year {
@@ -228,6 +232,7 @@ pub fn Game.pass_year(edit self) -> Year {
       and has_blown(@tree, in_summer, result.wind, result.breaks)
   }
 
+  claim has_taken_turns(result.in_spring, result.growth)
   claim result.growth.sugar == light.spare_sugar(result.in_spring)
   claim (result.festival_points else 0)
     == if old @year % 10 == 0 { points_on(result.in_spring) } else { 0 }
@@ -275,6 +280,9 @@ pub fn Game.hanging_points(self) -> Int {
 
 // Returns the year as it would go if the player did nothing more.
 pub fn Game.forecast(self) -> Year {
+  claim has_caught(result.in_spring, @tree, result.passes)
+  claim has_taken_turns(result.in_spring, result.growth)
+
   var future = copy self
   future.pass_year()
 }

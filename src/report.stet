@@ -3,7 +3,7 @@ import ./game { Catch, Game, Pass, Year, last_year }
 import ./grid { Heading }
 import ./kites { Kind, Kite }
 import ./picture
-import ./summer { Fate, Growth }
+import ./summer { Fate, Growth, has_taken_turns }
 import ./tree { Cut, Fallen, Joint, Number, Refusal, Tree }
 
 const page_width = 78
@@ -146,8 +146,10 @@ fn growth_forecast(growth: Growth) -> Text {
   }
 }
 
-fn shut_bud_forecasts(tree: Tree, coming: Year) -> List<Text> {
-  awake = tree.buds.filter(bud => bud.is_awake)
+fn shut_bud_forecasts(coming: Year) -> List<Text> {
+  proved require has_taken_turns(coming.in_spring, coming.growth)
+
+  awake = coming.in_spring.buds.filter(bud => bud.is_awake)
   awake.sorted_by(bud => (bud.joint.branch, bud.joint.step)).filter_map(bud => {
     fate = coming.prospect(bud).fate
     if fate is :grows(_) { return none }
@@ -171,7 +173,7 @@ fn forecast(game: Game) -> List<Text> {
   }
 
   lines.push("  {growth_forecast(coming.growth)}")
-  for line in shut_bud_forecasts(game.tree, coming) { lines.push("  {line}") }
+  for line in shut_bud_forecasts(coming) { lines.push("  {line}") }
   if coming.breaks.is_empty() { lines.push("  Autumn's {coming.wind.name} does no harm.") }
   for broken in coming.breaks {
     kite_count = broken.fallen.kites.size.with_noun("kite", "kites")

@@ -77,8 +77,25 @@ fn suppression(tree: Tree) -> Map<Joint, Int> {
   held
 }
 
+spec fn holds_hardest(tree: Tree, twig: Number, joint: Joint) -> Bool {
+  any hardest in holds(tree) {
+    hardest.twig == twig and hardest.joint == joint and every other in holds(tree) {
+      if other.joint == joint {
+        other.strength < hardest.strength
+          or (other.strength == hardest.strength and other.twig >= twig)
+      }
+    }
+  }
+}
+
 // Returns the twig that holds a joint back hardest, or the lowest number of several that tie.
 fn hardest_holder(tree: Tree, joint: Joint) -> Number? {
+  claim if result is some(twig) {
+    holds_hardest(tree, twig, joint)
+  } else {
+    every hold in holds(tree) { hold.joint != joint }
+  }
+
   holds(tree).filter(hold => hold.joint == joint).min_by(hold => (-hold.strength, hold.twig))?.twig
 }
 
@@ -100,11 +117,36 @@ fn vigor(tree: Tree, bud: Bud, sunlight: Int, held_back: Int) -> Int {
   sunlight - held_back - min(slumber + 2 * tree.age, deepest_slumber(tree))
 }
 
+spec fn sunlight_on(tree: Tree, bud: Bud) -> Int { Canopy(tree).light_at(tree.cell_at(bud.joint)) }
+
+spec fn vigor_of(tree: Tree, bud: Bud) -> Int {
+  vigor(tree, bud, sunlight_on(tree, bud), suppression(tree).get(bud.joint) else 0)
+}
+
+spec fn has_vigor(tree: Tree, joint: Joint, amount: Int) -> Bool {
+  any bud in tree.buds { bud.joint == joint and vigor_of(tree, bud) == amount }
+}
+
 data Contender { joint: Joint, vigor: Int }
 
 // Returns the buds that would open if there were sugar and room for all, the strongest first.
 fn contenders(tree: Tree, canopy: Canopy) -> List<Contender> {
-  claim every contender in result { has_bud(tree.buds, contender.joint) }
+  proved require identical(canopy, Canopy(tree))
+  claim every contender in result {
+    has_vigor(tree, contender.joint, contender.vigor) and contender.vigor > 0
+  }
+
+  claim every bud in tree.buds {
+    if vigor_of(tree, bud) > 0 {
+      any contender in result {
+        contender.joint == bud.joint and contender.vigor == vigor_of(tree, bud)
+      }
+    }
+  }
+
+  claim every later in 0..result.size {
+    every sooner in 0..later { result[sooner].vigor >= result[later].vigor }
+  }
 
   held = suppression(tree)
   tree.buds
@@ -167,6 +209,10 @@ data Opening { joint: Joint, heading: Heading, vigor: Int, room: Int }
 // The buds that had a turn at the sugar: those that open, and those that found no room.
 data Turns { openings: List<Opening>, hemmed_in: List<Joint> }
 
+spec fn had_turn(openings: [Opening], hemmed_in: [Joint], joint: Joint) -> Bool {
+  hemmed_in.has(joint) or any opening in openings { opening.joint == joint }
+}
+
 // Opens up to `wanted` buds, the strongest first, passing over any that are hemmed in or too far
 // from the roots.
 fn open_buds(tree: Tree, wanted: Size, edit rng: Rng) -> Turns {
@@ -175,10 +221,36 @@ fn open_buds(tree: Tree, wanted: Size, edit rng: Rng) -> Turns {
     has_bud(tree.buds, opening.joint) and opening.room <= longest_shoot
   }
 
+  claim every opening in result.openings {
+    has_vigor(tree, opening.joint, opening.vigor)
+      and opening.vigor > 0
+      and reach_past(tree, opening.joint) >= 2
+  }
+
+  // A bud that stirs, and that the sap reaches, misses its turn only if buds that are at least as
+  // strong have taken all the sugar.
+  claim every bud in tree.buds {
+    if vigor_of(tree, bud) > 0 and reach_past(tree, bud.joint) >= 2 {
+      had_turn(result.openings, result.hemmed_in, bud.joint)
+        or (result.openings.size == wanted
+          and every opening in result.openings { opening.vigor >= vigor_of(tree, bud) })
+    }
+  }
+
   canopy = Canopy(tree)
   var taken = Set.of(tree.branches.keys().flat_map(number => tree.cells_of(number)))
   var openings = List<Opening>(), hemmed_in = List<Joint>()
-  for bud in contenders(tree, canopy) {
+  queue = contenders(tree, canopy)
+  for turn, bud in queue {
+    invariant every earlier in queue[..turn] {
+      reach_past(tree, earlier.joint) < 2 or had_turn(openings, hemmed_in, earlier.joint)
+    }
+
+    invariant every opening in openings {
+      has_vigor(tree, opening.joint, opening.vigor)
+        and every later in turn..queue.size { opening.vigor >= queue[later].vigor }
+    }
+
     if openings.size == wanted { break }
     reach = reach_past(tree, bud.joint)
     if reach < shortest_shoot { continue }
@@ -248,7 +320,34 @@ pub spec fn has_grown(after: Tree, before: Tree, growth: Growth) -> Bool {
     and 10 * (total_length(after.branches) - total_length(before.branches)) <= growth.sugar
 }
 
+spec fn can_open(tree: Tree, bud: Bud) -> Bool {
+  vigor_of(tree, bud) > 0 and reach_past(tree, bud.joint) >= 2
+}
+
+// Says that the summer opened all the buds that it can pay for, and none that's weaker than this.
+spec fn is_outbid(tree: Tree, growth: Growth, bud: Bud) -> Bool {
+  growth.shoots.size == growth.sugar / 28 and every shoot in growth.shoots {
+    any rival in tree.buds {
+      rival.joint == shoot.from and vigor_of(tree, rival) >= vigor_of(tree, bud)
+    }
+  }
+}
+
+// Says that each shoot came from a bud that could open, and that every other such bud either found
+// no room or was outbid.
+pub spec fn has_taken_turns(tree: Tree, growth: Growth) -> Bool {
+  (every shoot in growth.shoots {
+    any bud in tree.buds { bud.joint == shoot.from and can_open(tree, bud) }
+  })
+    and every bud in tree.buds {
+      if can_open(tree, bud) and every shoot in growth.shoots { shoot.from != bud.joint } {
+        growth.hemmed_in.has(bud.joint) or is_outbid(tree, growth, bud)
+      }
+    }
+}
+
 pub fn pass(edit tree: Tree, edit rng: Rng) -> Growth {
+  claim has_taken_turns(old tree, result)
   claim has_grown(tree, old tree, result)
   claim result.sugar == light.spare_sugar(old tree)
   claim 28 * result.shoots.size <= result.sugar
@@ -273,8 +372,34 @@ pub type Fate =
 
 pub data Prospect { sunlight: Int, fate: Fate }
 
+// Says that a bud is said to grow just when it does, and otherwise that its reason is true and that
+// no earlier one is.
+spec fn is_true_fate(tree: Tree, growth: Growth, bud: Bud, fate: Fate) -> Bool {
+  is_shut = every shoot in growth.shoots { shoot.from != bud.joint }
+  is_in_reach = reach_past(tree, bud.joint) >= 2
+  stirs_in_full_light = vigor(tree, bud, 100, 0) > 0
+  stirs_if_not_held = vigor(tree, bud, sunlight_on(tree, bud), 0) > 0
+  match fate {
+    :grows(shoot) => growth.shoots.has(shoot) and shoot.from == bud.joint
+    :too_far => is_shut and not is_in_reach
+    :too_deeply_asleep => is_shut and is_in_reach and not stirs_in_full_light
+    :too_shaded => is_shut and is_in_reach and stirs_in_full_light and not stirs_if_not_held
+    :held_back(twig) => is_shut
+      and is_in_reach
+      and stirs_if_not_held
+      and vigor_of(tree, bud) <= 0
+      and holds_hardest(tree, twig, bud.joint)
+    :no_sugar_left => is_shut and can_open(tree, bud) and is_outbid(tree, growth, bud)
+    :hemmed_in => is_shut and can_open(tree, bud) and growth.hemmed_in.has(bud.joint)
+  }
+}
+
 // Explains a summer's growth for one bud. The tree is the one that the summer began with.
 pub fn prospect(tree: Tree, growth: Growth, bud: Bud) -> Prospect {
+  proved require has_taken_turns(tree, growth) and tree.buds.has(bud)
+  claim result.sunlight == sunlight_on(tree, bud)
+  claim is_true_fate(tree, growth, bud, result.fate)
+
   sunlight = Canopy(tree).light_at(tree.cell_at(bud.joint))
   Prospect { sunlight, fate: fate_of(tree, growth, bud, sunlight) }
 }
