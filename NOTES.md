@@ -1,7 +1,9 @@
 # Notes
 
 ## Open questions
-None.
+- Is `hemmed in` the right word when a stronger bud has claimed the room, but then lacks the sugar to
+  fill it? Here it is, since there was no room when the bud's turn came. The picture then shows a gap,
+  for about 1 in 500 hemmed-in buds. Letting the bud grow there would change how old seeds play.
 
 ## Rules that must always hold
 1. A cut takes the branch that I named, with everything growing or hanging from it, and nothing else.
@@ -32,6 +34,7 @@ None.
   holds no buds back, and nor does a stub whose end bud is spent.
 - A shoot is 2 to 4 steps long, at 10 sugar a step, and one bud opens for each 28 sugar. Even a woken
   bud stays shut if it's hemmed in, or if stronger buds take the sugar.
+- Buds take their turns strongest first, and each that opens claims all the room that it could use.
 - A bud that stays shut gives the first of these reasons that's true. A woken one always stirs, and is
   in the roots' reach, so it can only give one of the last two.
   1. `too far from the roots`: sap can't reach even the shortest shoot.
@@ -65,7 +68,8 @@ None.
 - `ahead` shows the picture, branch list and forecast that `next` would, except in year 60, which has
   no winter after it. Both `ahead` and `buds` are free, and work with no cuts or ties left.
 - In the picture, a free twig or another kite can cover a kite. The list of branches shows them all.
-- A kite's letter goes on a dot of its path, so one that snags as it enters the picture may have none.
+- A kite's letter goes on a dot of its path, so one that snags as it enters the picture, or whose
+  few dots are all covered, may have none.
 - If `map` has no room to write a number in full on its branch, it says so under the picture.
 - The number of a branch that's gone is given to a later shoot.
 - A blank line does nothing, and the end of the input is the same as `quit`.

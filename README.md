@@ -8,7 +8,8 @@ reads and prints whole lines, 80 columns wide.
     tmp/main --seed 7    # the same kites and winds as last time
 
 Each winter shows the tree, its numbered branches, your collection, and a forecast of the year. You
-may make three cuts and two ties, and the forecast follows each one.
+may make three cuts and two ties, and the forecast follows each one. It tells which branches will
+sprout, why a woken bud stays shut, and what next spring would catch.
 
 | Command | What it does |
 |-|-|
@@ -16,13 +17,18 @@ may make three cuts and two ties, and the forecast follows each one.
 | `tie 3 down` | bends branch 3 by a notch: `left`, `right`, `up` or `down` |
 | `undo` | takes back this winter's last move |
 | `next`, `next 5` | lets one year pass, or five |
+| `buds 2` | lists branch 2's buds, with what each will grow this summer or why it stays shut |
+| `ahead` | shows next winter as it will be if you do nothing more |
 | `map`, `look`, `kites` | shows the branches' numbers on the tree, the winter's page, or the collection |
 | `help`, `quit` | gives the rules, or ends the game |
 
-In the picture, `*` is a twig that can catch a kite, dots are the paths of this spring's kites, and
-`<> >< vv [] &&` are kites that you've caught. A kite scores when it's caught, and again at each
-festival, every tenth year, if it's still hanging. But it shades the leaves, and the autumn wind
-pulls on it. A tree that's left alone scores about 450, and one that's well planned can pass 1,200.
+In the picture, `*` is a twig that can catch a kite, `+` is a shoot that this summer will grow, too
+late for this spring's kites, dots are the paths of those kites, and `<> >< vv [] &&` are kites that
+you've caught.
+
+A kite scores when it's caught, and again at each festival, every tenth year, if it's still hanging.
+But it shades the leaves, and the autumn wind pulls on it. A tree that's left alone scores about 450,
+and one that's well planned can pass 1,200.
 
 ## What's proved
 **Moves**
@@ -55,17 +61,33 @@ pulls on it. A tree that's left alone scores about 450, and one that's well plan
   all the kites that hang on the tree that spring.
 - Every branch but the trunk grows from a joint of older wood that's still on the tree.
 
+**Looking**
+- `buds`, `ahead`, `look`, `map`, `kites` and `help` change nothing: not the tree, the weather, the
+  allowance, or what `undo` takes back. `buds` is refused only for a branch that isn't there, and the
+  others never are.
+- A bud is said to grow just when the forecast has a shoot from it, and its light is worked out under
+  this spring's catches. If it's said to be too far from the roots, too deeply asleep, too shaded or
+  held back, that's the first of those that's true, and the twig that's named holds it hardest, or is
+  the lowest number on a tie. The sums behind these, of reach, light, sleep and each tip's hold, are
+  only tested.
+- `no sugar left` and `hemmed in` are said only of a bud that stirs and that the sap reaches. With
+  `no sugar left`, the summer opens all the buds that it can pay for, and none weaker than that one.
+  That a bud that's `hemmed in` had its turn and found no room is only tested.
+
 The proofs stop at the game's state: they don't cover reading a line, or the words that are printed.
 They take as given the tables of headings, of kites' points and drag, and of the winds' force. They're
 about calls that return, so it isn't proved that the game can't crash or hang. Indexes and arithmetic
 are checked as it runs.
 
 ## What's only tested
-Besides those named above: reading commands, that `next` does nothing but pass years, the forecast,
-the list of kites in the collection, and all that's printed.
+Besides those named above: reading commands, that `next` does nothing but pass years, the forecast
+and `ahead`, the list of kites in the collection, and all that's printed.
 Most of these tests play whole games with random cuts and ties.
 - The forecast and each year's story are compared with what then happens, and the score that's shown
   with the sum of the points in the stories.
+- Each `+` is a cell that new wood then fills, and each such cell has one unless a kite hides it.
+  Next spring's catch is what a second idle year then brings, and `ahead` prints what `next` then does.
+- Each bud's fate, with its reason, matches a slow model.
 - Kites snag just where the picture shows twigs, and each branch's number is on that branch in the
   map, or else named under it. Each kite's letter is on its own path.
 - The sugar matches a slow model. Each shoot has its own bud, and grows into clear air in the picture.
