@@ -1,9 +1,9 @@
 # Notes
 
 ## Open questions
-- Is `hemmed in` the right word when a stronger bud has claimed the room, but then lacks the sugar to
-  fill it? Here it is, since there was no room when the bud's turn came. The picture then shows a gap,
-  for about 1 in 500 hemmed-in buds. Letting the bud grow there would change how old seeds play.
+- What should `snip` do when another branch grows from the last step? The ticket takes no other wood
+  and moves no other branch, which would leave that one floating, against rule 6. So it's refused, with
+  `Another branch grows from its last step. Cut that one first.`
 
 ## Rules that must always hold
 1. A cut takes the branch that I named, with everything growing or hanging from it, and nothing else.
@@ -17,26 +17,34 @@
 8. The shoots and catches that I'm shown are exactly those that come if I do nothing more.
 9. The reason given for a shut bud is true.
 10. Looking changes nothing: not the tree, the weather, my allowance, or what `undo` takes back.
+11. A snip takes one step from the branch that I named, and no other wood.
+12. Cuts and snips together never come to more than three in a winter.
 
 ## Other rules
 - A year runs winter (the player's moves), spring (kites, then any festival), summer, autumn (wind).
-- Cuts and ties that aren't used don't carry over. The trunk can't be cut, tied or snapped, and is
-  never a twig.
+- Cuts and ties that aren't used don't carry over. The trunk can't be cut, snipped, tied or snapped,
+  and is never a twig.
 - A branch is a twig for 4 years, and holds one kite. A kite passes old wood and twigs that are taken.
 - A branch can be tied for 10 years. A tie lasts, and carries what grows from the branch without
   turning it. It may cross other wood, but can't push any into the ground or out of the picture.
 - A kite stays the same number of characters from its branch's foot, so a tie may slide it along.
 - A cut wakes the two nearest sleeping buds below it, for one summer. A break in the wind wakes none.
   A cut is allowed when every bud below is awake already, and then wakes none and says so.
+- A snip takes a branch's last step, at any age, with any bud or kite on that step, even a kite that a
+  tie slid there. It uses a cut, and wakes buds as one does, starting with any at the new end.
+- A snip is refused for the first of these that's true: no cuts are left, there's no such branch, it's
+  the trunk, it has only one step, or another branch grows from its last step.
 - A shoot has a bud at each joint, and uses up the bud that it came from, except that a branch's
   lowest bud always leaves a spare.
 - A growing tip is the bud at the end of a twig that nothing grows from. A twig with a side shoot
-  holds no buds back, and nor does a stub whose end bud is spent.
+  holds no buds back, and nor does a stub whose end bud is spent. A bud that a snip leaves at the end
+  is an end bud like any other. On a branch of one step it's also the lowest, so it leaves a spare.
 - A shoot is 2 to 4 steps long, at 10 sugar a step, and one bud opens for each 28 sugar. Even a woken
   bud stays shut if it's hemmed in, or if stronger buds take the sugar.
 - Buds take their turns strongest first, and each that opens claims all the room that it could use.
-- A bud that stays shut gives the first of these reasons that's true. A woken one always stirs, and is
-  in the roots' reach, so it can only give one of the last two.
+  That can leave a weaker bud `hemmed in`, even if the shoot then doesn't fill the room.
+- A bud that stays shut gives the first of these reasons that's true. A woken one always stirs, so it
+  can only give one of the last two or, if a snip woke it, the first.
   1. `too far from the roots`: sap can't reach even the shortest shoot.
   2. `too deeply asleep`: it wouldn't stir even in full light, with no tip holding it back.
   3. `too shaded`: it wouldn't stir in its own light, even with no tip holding it back.
@@ -56,7 +64,7 @@
   list shows. The youngest goes first.
 - Half of the autumns have a breeze (force 1), a third a gale (2) and a sixth a storm (3). A festival
   year's wind is always a breeze.
-- A kite that's cut down or blown off keeps its catch points and its place in the collection, but
+- A kite that's cut, snipped or blown off keeps its catch points and its place in the collection, but
   earns nothing at later festivals.
 - A winter's picture shows each cell of this summer's shoots as `+`, even if autumn will snap them. A
   `+` covers a path's dot, but never wood, a twig or a kite. `map` and the closing picture have none.
