@@ -50,11 +50,13 @@ pub fn Session.answer(edit self, line: Str) -> List<Text> {
 }
 
 table explain_refusal(refusal: Refusal) -> Str {
-  :no_such_branch => "There's no branch with that number. Type map to see them."
-  :is_trunk       => "The trunk can't be cut or tied."
-  :too_stiff      => "That wood is too old to bend."
-  :wont_bend      => "That branch won't bend that way."
-  :out_of_sky     => "That would push the limb into the ground or out of the picture."
+  :no_such_branch   => "There's no branch with that number. Type map to see them."
+  :is_trunk         => "The trunk can't be cut or tied."
+  :too_stiff        => "That wood is too old to bend."
+  :wont_bend        => "That branch won't bend that way."
+  :out_of_sky       => "That would push the limb into the ground or out of the picture."
+  :too_short        => "That branch is too short to snip. Cut it instead."
+  :end_bears_branch => "Another branch grows from its last step. Cut that one first."
 }
 
 fn Session.obey(edit self, command: Command) -> List<Text> {

@@ -18,7 +18,7 @@ pub const sugar_per_bud = 28
 const lowest_shoot = 3
 
 // The bud at the end of a branch that nothing grows from. The stub that a cut or a break leaves
-// there isn't a tip, since its bud is spent.
+// there isn't a tip, since its bud is spent, unless it's one step long and so has a spare.
 fn is_tip(tree: Tree, joint: Joint) -> Bool {
   joint.step == tree.branches[joint.branch].length
     and tree.is_end(joint.branch)

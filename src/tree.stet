@@ -393,7 +393,14 @@ pub fn Tree.limb(self, root: Number) -> List<Number> {
   @branches.keys().filter(number => @is_on_limb(number, root))
 }
 
-pub type Refusal = no_such_branch | is_trunk | too_stiff | wont_bend | out_of_sky
+pub type Refusal =
+  | no_such_branch
+  | is_trunk
+  | too_stiff
+  | wont_bend
+  | out_of_sky
+  | too_short
+  | end_bears_branch
 
 // Returns the joint that a branch grows from, if it's one that the player may work on.
 fn Tree.base_of(self, number: Number) -> Joint {
@@ -474,6 +481,30 @@ pub fn Tree.cut(edit self, number: Number) -> Cut {
 
   woken = @wake_below(wound)
   Cut { fallen, woken }
+}
+
+// The kite that came down with a branch's last step, if any, and the buds that woke.
+pub data Snip { kite: Kite?, woken: List<Joint> }
+
+// Takes the last step off a branch, unless that would leave another branch floating.
+pub fn Tree.snip(edit self, number: Number) -> Snip {
+  _ = @base_of(number)
+  end = Joint { branch: number, step: @branches[number].length }
+  if end.step == 1 { fail Refusal.too_short }
+  if @branches.any((_, branch) => branch.base == end) { fail Refusal.end_bears_branch }
+
+  @branches[number].length -= 1
+  @buds.retain(bud => bud.joint != end)
+  kite = @drop_kite_past_end(number)
+  woken = @wake_below(Joint { ..end, step: end.step - 1 })
+  Snip { kite, woken }
+}
+
+fn Tree.drop_kite_past_end(edit self, number: Number) -> Kite? {
+  snag = try @branches[number].snag
+  if snag.at < @cells_of(number).size { return none }
+  @branches[number].snag = none
+  snag.kite
 }
 
 // The wind takes a limb just as a cut does, but its ragged break wakes no buds.

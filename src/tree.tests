@@ -1,4 +1,4 @@
-import ./samples { at, level_flight, wild_tree, young_tree }
+import ./samples { at, level_flight, wild_tree, winters, young_tree }
 
 test "a cut takes the branch and what grows from it, with their buds" {
   var tree = young_tree()
@@ -149,4 +149,78 @@ test "a shoot catches kites for four springs, and the trunk never does" {
   springs_missed = each(0..6)
   for _ in 0..springs_missed { tree.grow([]) }
   expect (tree.fly(level_flight(:diamond, 9)) == 4) == (springs_missed < 4)
+}
+
+test "a snip takes the last step and its bud, and wakes buds from the new end down" {
+  var tree = Tree.sapling()
+  for _ in 0..each(0, 30) { tree.grow([]) }
+  expect tree.snip(3) == Snip { kite: none, woken: [at(3, 2), at(3, 1)] }
+  expect tree.branches[3].length == 2 and tree.buds.all(bud => bud.joint != at(3, 3))
+  expect tree.snip(3).woken == [at(1, 3), at(1, 2)]
+}
+
+test "a snip can end a branch at a fork, and brings no spent bud back" {
+  var tree = young_tree()
+  _ = tree.snap(4)
+  expect tree.snip(3).woken == [at(3, 1), at(1, 3)]  // 5 used up the bud at the new end.
+  expect tree.cells_of(5) == young_tree().cells_of(5)
+}
+
+test "a snip is refused for the trunk, a missing branch, one step, or an end that bears a branch" {
+  var tree = young_tree()
+  for number in [2, 4, 4] { _ = tree.snip(number) }
+  before = copy tree
+  expect tree.snip(1) fails :is_trunk
+  expect tree.snip(each(0, -1, 7)) fails :no_such_branch
+  expect tree.snip(each(2, 4)) fails :too_short  // 4 bears a branch as well.
+  expect tree.snip(3) fails :end_bears_branch
+  expect tree == before
+}
+
+// The sapling, with branch 3 tied down so that each step fills two cells, and a kite on one of
+// them.
+fn with_kite_on_cell(cell: Int) -> Tree {
+  var tree = Tree.sapling()
+  tree.tie(3, :down)
+  _ = tree.fly(Flight { ..level_flight(:box, 0), path: [tree.cells_of(3)[cell]] })
+  tree
+}
+
+test "a snip brings down a kite on either cell of the last step, which frees the twig" {
+  cell = each(0..6)
+  var tree = with_kite_on_cell(cell)
+  expect (tree.snip(3).kite is not none) == (cell >= 4)
+  expect tree.can_snag(tree.branches[3]) == (cell >= 4)
+}
+
+test "a snip brings down a kite that a tie has slid onto the last step" {
+  cell = each(0..6)
+  var tree = with_kite_on_cell(cell)
+  tree.tie(3, :up)
+  expect (tree.snip(3).kite is not none) == (cell >= 2)
+}
+
+test "any snip in a game takes one step and what's on it, and moves nothing" {
+  for game in winters(each(0..4)) {
+    before = game.tree
+    for number, branch in before.branches {
+      var after = copy before
+      snip = after.snip(number) catch _ { continue }
+      left = after.cells_of(number)
+      expect after.wood() == before.wood() - 1
+      expect left.last() == before.cell_at(at(number, branch.length - 1))
+      expect before.branches.all((other, was) => {
+        other == number
+          or (after.branches[other] == was and after.cells_of(other) == before.cells_of(other))
+      })
+
+      snag = branch.snag else continue
+      hung_at = before.kite_cell(number, snag)
+      if after.branches[number].snag is some(kept) {
+        expect snip.kite is none and after.kite_cell(number, kept) == hung_at
+      } else {
+        expect snip.kite == snag.kite and not left.has(hung_at)
+      }
+    }
+  }
 }
