@@ -7,6 +7,7 @@ pub type Years = Int where 1 <= it <= last_year
 
 pub type Command =
   | cut(Number)
+  | snip(Number)
   | tie(Number, Pull)
   | undo
   | next(Years)
@@ -20,6 +21,7 @@ pub type Command =
 
 pub table Mistake | advice: Str {
   bad_cut         | "Name one branch to cut, as in: cut 3"
+  bad_snip        | "Name one branch to snip, as in: snip 3"
   bad_tie         | "Name a branch and left, right, up or down, as in: tie 3 down"
   bad_next        | "Give a number of years from 1 to 60, as in: next 5"
   bad_buds        | "Name one branch, as in: buds 3"
@@ -34,6 +36,8 @@ pub fn parse(line: Str) -> Command? {
     [] => none
     ["cut" | "c", number] => :cut(number.to_int() else fail Mistake.bad_cut)
     ["cut" | "c", ..] => fail Mistake.bad_cut
+    ["snip" | "s", number] => :snip(number.to_int() else fail Mistake.bad_snip)
+    ["snip" | "s", ..] => fail Mistake.bad_snip
     ["tie" | "t", number, pull] => :tie(
       number.to_int() else fail Mistake.bad_tie,
       Pull.from_name(pull) else fail Mistake.bad_tie,
@@ -60,6 +64,7 @@ pub fn parse(line: Str) -> Command? {
 
 test "commands are read in any case and spacing, and by their first letters" {
   expect parse(each("cut 12", "  CUT\t12 ", "c 12")) == :cut(12)
+  expect parse(each("snip 3", "S 3")) == :snip(3)
   expect parse(each("tie 4 down", "t 4 Down")) == :tie(4, :down)
   expect parse(each("next", "n", "next 1")) == :next(1)
   expect parse("next 60") == :next(60)
@@ -70,11 +75,13 @@ test "commands are read in any case and spacing, and by their first letters" {
 
 test "a move is read as the branch and the way that were typed" (number: Int, pull: Pull) {
   expect parse("cut {number}") == :cut(number)
+  expect parse("snip {number}") == :snip(number)
   expect parse("tie {number} {pull.name}") == :tie(number, pull)
 }
 
 test "a line that's wrong says how" {
   expect parse(each("cut", "cut x", "cut 1 2", "cut 99999999999999999999")) fails :bad_cut
+  expect parse(each("snip", "s", "snip x", "snip 1.5", "snip 2 3")) fails :bad_snip
   expect parse(each("tie", "tie 2", "tie left 2", "tie 2 sideways")) fails :bad_tie
   expect parse(each("next 0", "next -1", "next 61", "next year", "next 1 2")) fails :bad_next
   expect parse(each("buds", "b", "buds x", "buds 1.5", "buds 1 2")) fails :bad_buds

@@ -6,8 +6,8 @@ import ./light
 import ./storm { Break, Wind, has_blown, is_next_to_snap }
 import ./summer { Growth, Prospect, has_grown, has_taken_turns }
 import ./tree {
-  Bud, Cut, Joint, Number, Tree, can_tie, has_bud, has_no_free_twig_at, has_same_wood, has_woken,
-  is_cell_of, is_free_twig, is_limb, is_tied, is_without_limb, keeps_other_buds,
+  Bud, Cut, Joint, Number, Snip, Tree, can_tie, has_bud, has_no_free_twig_at, has_same_wood,
+  has_woken, is_cell_of, is_free_twig, is_limb, is_tied, is_without_limb, keeps_other_buds,
   kites_move_no_joint, place_of, trunk,
 }
 
@@ -73,6 +73,14 @@ pub fn Game.cut(edit self, number: Number) -> Cut {
   cut = @tree.cut(number)
   @cuts_left -= 1
   cut
+}
+
+// A snip uses one of the winter's cuts.
+pub fn Game.snip(edit self, number: Number) -> Snip {
+  if @cuts_left == 0 { fail Spent.no_cuts_left }
+  snip = @tree.snip(number)
+  @cuts_left -= 1
+  snip
 }
 
 pub spec fn allows_tie(game: Game, number: Number, pull: Pull) -> Bool {

@@ -4,7 +4,7 @@ import ./grid { Heading }
 import ./kites { Kind, Kite }
 import ./picture
 import ./summer { Fate, Growth, has_taken_turns }
-import ./tree { Cut, Fallen, Joint, Number, Refusal, Tree }
+import ./tree { Cut, Fallen, Joint, Number, Refusal, Snip, Tree }
 
 const page_width = 78
 const branches_per_line = 3
@@ -88,16 +88,23 @@ fn limb_words(number: Number, fallen: Fallen) -> Text {
   if extras.is_empty() { "branch {number}" } else { "branch {number}, with {listed(extras)}" }
 }
 
-pub fn cut(number: Number, done: Cut) -> List<Text> {
-  var places = done.woken.map(joint => "{joint.branch}")
+fn waking_words(woken: [Joint]) -> Text {
+  var places = woken.map(joint => "{joint.branch}")
   places.dedup()
-  waking = match done.woken.size {
+  match woken.size {
     0 => "The buds below it are already awake."
     1 => "A bud wakes on {listed(places)}."
     else => "Buds wake on {listed(places)}."
   }
+}
 
-  wrapped("You cut {limb_words(number, done.fallen)}. {waking}")
+pub fn cut(number: Number, done: Cut) -> List<Text> {
+  wrapped("You cut {limb_words(number, done.fallen)}. {waking_words(done.woken)}")
+}
+
+pub fn snip(number: Number, done: Snip) -> List<Text> {
+  fallen = if done.kite is some(kite) { ", with {kite.title()}" } else { "" }
+  wrapped("You snip branch {number}{fallen}. {waking_words(done.woken)}")
 }
 
 fn heading_words(heading: Heading) -> Text { heading.name.replace("_", " ") }

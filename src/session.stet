@@ -91,6 +91,7 @@ fn Session.obey(edit self, command: Command) -> List<Text> {
 
   match command {
     :cut(number) => @cut(number)
+    :snip(number) => @snip(number)
     :tie(number, pull) => @tie(number, pull)
     :undo => @undo()
     :next(years) => @pass(years)
@@ -112,6 +113,13 @@ fn Session.cut(edit self, number: Number) -> List<Text> {
   done = @game.cut(number)
   @earlier.push(before)
   report.after_move(report.cut(number, done), @game)
+}
+
+fn Session.snip(edit self, number: Number) -> List<Text> {
+  before = copy @game
+  done = @game.snip(number)
+  @earlier.push(before)
+  report.after_move(report.snip(number, done), @game)
 }
 
 fn Session.tie(edit self, number: Number, pull: Pull) -> List<Text> {
@@ -147,8 +155,10 @@ fn help() -> List<Text> {
   page = """
     Commands (their first letters will do):
       cut N      remove branch N and all that's on it ({cuts_each_winter} cuts each winter)
+      snip N     take the last step off branch N, with any bud or kite on it, if no
+                 branch grows from that step (uses a cut, and wakes buds like one)
       tie N WAY  bend branch N a notch left, right, up or down ({ties_each_winter} ties each winter)
-      undo       take back this winter's last cut or tie
+      undo       take back this winter's last cut, snip or tie
       next [N]   let one year pass, or N of them
       buds N     list branch N's buds, and what each will do this summer (free)
       ahead      show next winter as it will be if you do nothing more (free)
@@ -161,11 +171,11 @@ fn help() -> List<Text> {
       Wood is a twig for {twig_years} years, and holds one kite. It can be tied for {supple_years} years.
     Summer: Leaves make sugar, and the buds in the best light spend it on shoots.
       A growing tip holds back the buds below it, and less so if it's tied down.
-      Old buds sleep until a cut wakes them. Kites shade the leaves.
+      Old buds sleep until a cut or a snip wakes them. Kites shade the leaves.
       This summer's shoots are drawn as +. They catch nothing this spring.
       A bud that stays shut gives one of these reasons. Here's what you can do:
         too far from the roots  Wake lower buds, or wait for the roots to spread.
-        too deeply asleep       Wake it, by cutting a branch just above it.
+        too deeply asleep       Wake it, with a cut or a snip just above it.
         too shaded              Cut or tie aside what shades it, or wake it.
         held back by 7          Cut twig 7 or tie it down, or wake the bud.
         no sugar left           Cut shade, old wood or stronger buds, or wake it.

@@ -21,6 +21,11 @@ test "a line that's refused says why, and changes nothing" {
   (line, reason) = each(
     ("cut 1", "The trunk can't be cut or tied."),
     ("cut -4", "There's no branch with that number. Type map to see them."),
+    ("snip", "Name one branch to snip, as in: snip 3"),
+    ("snip x", "Name one branch to snip, as in: snip 3"),
+    ("snip 2 3", "Name one branch to snip, as in: snip 3"),
+    ("snip 1", "The trunk can't be cut or tied."),
+    ("snip 9", "There's no branch with that number. Type map to see them."),
     ("tie 2 left", "You have no ties left this winter."),
     ("buds 9", "There's no branch with that number. Type map to see them."),
     ("buds", "Name one branch, as in: buds 3"),
@@ -137,6 +142,9 @@ test "each other refusal has its own words" {
   (moves, line, reason) = each(
     ("next 10", "tie 2 down", "That wood is too old to bend."),
     ("tie 3 up", "tie 3 up", "That branch won't bend that way."),
+    ("next", "snip 2", "Another branch grows from its last step. Cut that one first."),
+    ("snip 3,snip 3,snip 2", "cut 2", "You have no cuts left this winter."),
+    ("snip 3,snip 3,snip 2", "snip 1", "You have no cuts left this winter."),
     ("next 9,cut 10,cut 9,cut 6", "cut 7", "You have no cuts left this winter."),
   )
   var session = Session(7)
@@ -219,8 +227,9 @@ test "an older tree has other reasons, and gaps where its buds are spent" {
   ]
 }
 
-test "help explains buds, ahead, the plus and each reason" {
+test "help explains snip, buds, ahead, the plus and each reason" {
   topic = each(
+    "snip N",
     "buds N",
     "ahead ",
     "drawn as +",
@@ -300,4 +309,73 @@ test "in any winter, ahead shows what next then does, and looking changes nothin
         + section(page, "If you do nothing more:", "You have")
         + ["It is still the winter of year {game.year}."]
   }
+}
+
+test "a snip shortens a twig, uses a cut, and wakes the twig's own buds" {
+  answer = last_answer(["snip 3"])
+  expect answer.has("You snip branch 3. Buds wake on 3.")
+  expect answer.has("  Summer's 53 sugar grows 1 shoot (+), on 3.")
+  expect answer.has("  Bud 1 on branch 3 is awake, but stays shut: no sugar left.")
+  expect answer.last() == "You have 2 cuts and 2 ties left this winter."
+  expect last_answer(["snip 3", "look"]).any(line => line.ends_with("3* on 1   0y ^6"))
+
+  buds = last_answer(["snip 3", "buds 3"])
+  expect buds.size == 2 and buds[1].starts_with("Bud 2 (height 6, light 100, awake): grows")
+}
+
+test "the bud at a snipped twig's end is a growing tip, and undo takes the snip back" {
+  var session = Session(7)
+  expect session.answer("s 2").has("You snip branch 2. Buds wake on 2 and 1.")
+  expect session.answer("buds 1").has("Bud 2 (height 3, light 53): held back by 2.")
+  expect session.answer("undo") == report.after_move(["You think better of it."], Game(7))
+  expect session == Session(7)
+}
+
+test "a branch can be snipped down to one step, and snips share the winter's three cuts" {
+  var session = Session(7)
+  _ = session.answer("snip 3")
+  expect session.answer("snip 3").has("You snip branch 3. Buds wake on 1.")
+  expect session.answer("snip 3") == ["That branch is too short to snip. Cut it instead."]
+  expect session.answer("cut 3").has("You cut branch 3. A bud wakes on 1.")
+  expect session.answer("snip 2") == ["You have no cuts left this winter."]
+}
+
+test "a snip ducks a heavy kite, and can wake a bud that the sap doesn't reach" {
+  whole = last_answer(["next"]).join("\n")
+  expect whole.contains("Rosa's striped box (6 points) snags on twig 4.")
+  expect whole.contains("Autumn's gale SNAPS branch 4,")
+
+  snipped = last_answer(["next", "snip 4"]).join("\n")
+  expect snipped.contains("Rosa's striped box (6 points) gets away.")
+  expect snipped.contains("Rosa's red swallow (5 points) snags on twig 4.")
+  expect snipped.contains("Bud 3 on branch 4 is awake, but stays shut: too far from the roots.")
+  expect snipped.contains("Autumn's gale does no harm.")
+}
+
+test "a snip leaves a kite and a side shoot that are nearer the foot" {
+  expect last_answer(["next 3", "snip 5"]).has("You snip branch 5. Buds wake on 5.")
+  whole = section(last_answer(["next 3"]), "Branches", "Collection:").join("\n")
+  snipped = section(last_answer(["next 3", "snip 5", "look"]), "Branches", "Collection:").join("\n")
+  expect snipped != whole
+  expect snipped == whole.replace("5  on 3   1y ^10 []", "5  on 3   1y ^9  []")
+}
+
+test "a kite that's snipped down keeps its points and its place in the collection" {
+  expect last_answer(["next 12", "snip 7"])
+    .has("You snip branch 7, with Greta's blue dragon. Buds wake on 7 and 5.")
+  page = last_answer(["next 12", "snip 7", "look"])
+  expect page[1].starts_with("== Winter of year 13 of 60 == 102 points ")
+  expect section(page, "Collection:", "The festival") == [
+    "Collection: 5 diamond, 4 swallow, 5 box and 1 dragon. Still hanging: 7, worth",
+    "  25 points at a festival.",
+  ]
+}
+
+test "a kite hangs on until a snip reaches its step" {
+  var session = Session(7)
+  _ = session.answer("next 12")
+  expect session.answer("snip 11").has("You snip branch 11. Buds wake on 11.")
+  expect session.game.tree.branches[11].snag?.kite.kind == :swallow
+  expect session.answer("snip 11")
+    .has("You snip branch 11, with Ada's paper swallow. Buds wake on 10.")
 }
