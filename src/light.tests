@@ -50,7 +50,9 @@ fn paint_shadow(edit shade: Map<Cell, Int>, from: Cell, amount: Int) {
 }
 
 test "in any year of a game, the sugar is what a slow model gives" {
-  for game in winters(each(0..4)) { expect spare_sugar(game.tree) == model_sugar(game.tree) }
+  for game in winters(each(0..4), with_snips: each(false, true)) {
+    expect spare_sugar(game.tree) == model_sugar(game.tree)
+  }
 }
 
 test "a tree whose wood eats all its sugar has none to spare, and owes none" {

@@ -99,7 +99,7 @@ fn is_on_its_branch(tree: Tree, number: Int, cells: [Cell]) -> Bool {
 }
 
 test "each branch's number is on it, or else named under the map, and few are left out" {
-  for game in winters(each(0..4)) {
+  for game in winters(each(0..4), with_snips: each(false, true)) {
     shown = labels(game.tree)
     expect shown.all(((number, cells)) => is_on_its_branch(game.tree, number, cells))
     expect (shown.map(label => label.0) + left_out(game.tree)).sorted()
@@ -170,7 +170,7 @@ test "two kites that take the same path each keep a letter" {
 }
 
 test "every kite in the forecast has its letter in the picture, and only on its own path" {
-  for game in winters(each(0..8)) {
+  for game in winters(each(0..8), with_snips: each(false, true)) {
     coming = game.forecast()
     rows = silhouette(game.tree, coming.passes, coming.growth.shoots)
     for order, pass in coming.passes {

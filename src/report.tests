@@ -61,8 +61,9 @@ fn numbers_after(text: Str, words: Str) -> List<Int> {
 
 test "the forecast names the twig that each kite then hangs on, and every branch that snaps" {
   var caught = 0, most_breaks = 0
+  with_snips = each(false, true)
   for seed in 0..8 {
-    for game in winters(seed) {
+    for game in winters(seed, with_snips) {
       lines = forecast(game)[1..]
       var later = copy game
       past = later.pass_year()
@@ -100,8 +101,9 @@ test "the forecast names the twig that each kite then hangs on, and every branch
 
 test "the forecast lists just the awake buds that grow nothing, by branch and then bud" {
   var reasons = Set<Text>(), most = 0
+  with_snips = each(false, true)
   for seed in 0..4 {
-    for winter in winters(seed) {
+    for winter in winters(seed, with_snips) {
       // Cutting the newest branches, which have the reused numbers, wakes buds out of order.
       var game = copy winter
       for number in game.tree.branches.keys().last_items(3) {
@@ -131,12 +133,14 @@ test "the forecast lists just the awake buds that grow nothing, by branch and th
 
   expect most >= 4
 
-  // A woken bud always stirs, and sap reaches it, as it did the branch that was cut above it.
-  expect reasons.keys().sorted() == ["hemmed in.", "no sugar left."]
+  // A woken bud always stirs. Sap reaches one that a cut woke, as it did the branch above it.
+  var possible: List<Text> = ["hemmed in.", "no sugar left."]
+  if with_snips { possible.push("too far from the roots.") }
+  expect reasons.keys().sorted() == possible
 }
 
 test "next spring's catch is what a second idle year adds to the collection, and to the score" {
-  for game in winters(each(0..4)) {
+  for game in winters(each(0..4), with_snips: each(false, true)) {
     lines = forecast(game)
     expect unwrapped(lines).count("Next spring") == if game.year < 60 { 1 } else { 0 }
     if game.year == 60 { continue }
@@ -153,7 +157,7 @@ test "next spring's catch is what a second idle year adds to the collection, and
 }
 
 test "a year's story tells its catches, its breaks, and no more sugar spent than there was" {
-  for game in winters(each(0..8)) {
+  for game in winters(each(0..8), with_snips: each(false, true)) {
     var later = copy game
     past = later.pass_year()
     story = unwrapped(year(past))
@@ -179,7 +183,7 @@ test "a year's story tells its catches, its breaks, and no more sugar spent than
 
 test "each score that's shown is the sum of the points in the stories so far" {
   var told = 0, at_festivals = 0
-  for game in winters(each(0..4)) {
+  for game in winters(each(0..4), with_snips: each(false, true)) {
     expect numbers_after(unwrapped(winter(game)), "Winter of year {game.year} of 60 == ") == [told]
 
     var later = copy game
@@ -230,7 +234,7 @@ fn shows(page: [Text], part: [Text]) -> Bool {
 }
 
 test "each winter shows the silhouette, every numbered branch, the collection and the forecast" {
-  for game in winters(each(0..2)) {
+  for game in winters(each(0..2), with_snips: each(false, true)) {
     page = winter(game)
     coming = game.forecast()
     expect shows(page, picture.silhouette(game.tree, coming.passes, coming.growth.shoots))
@@ -249,8 +253,9 @@ test "each winter shows the silhouette, every numbered branch, the collection an
 
 test "the pluses are the cells that new wood then fills, but for any that a kite hides" {
   var snapped = 0
+  with_snips = each(false, true)
   for seed in 0..4 {
-    for game in winters(seed) {
+    for game in winters(seed, with_snips) {
       var later = copy game, grown = copy game.tree
       grown.grow(later.pass_year().growth.shoots)
       new = grown.branches.keys().filter(number => not game.tree.branches.has(number))

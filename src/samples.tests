@@ -52,8 +52,8 @@ pub fn cells_marked(page: [Text], mark: u8) -> Set<Cell> {
   cells
 }
 
-// Plays a whole game with random cuts and ties, and returns it as each winter ends.
-pub fn winters(seed: Int) -> List<Game> {
+// Plays a whole game with random cuts, ties and perhaps snips, and returns it as each winter ends.
+pub fn winters(seed: Int, with_snips: Bool = false) -> List<Game> {
   var game = Game(seed), rng = random.new(seed), ended = List<Game>()
   while not game.is_over() {
     numbers = game.tree.branches.keys()
@@ -62,6 +62,10 @@ pub fn winters(seed: Int) -> List<Game> {
     }
 
     game.tie(numbers[rng.below(numbers.size)], Pull.all[rng.below(4)]) catch _ {}
+    if with_snips {
+      _ = game.snip(numbers[rng.below(numbers.size)]) catch _ {}
+    }
+
     ended.push(game)
     _ = game.pass_year()
   }

@@ -53,11 +53,12 @@ test "skipping years is the same as passing them one by one, and stops at sixty"
 }
 
 type Small = Int where 0 <= it <= 12
-type Move = cut(Small) | tie(Small, Pull) | undo | wait(Small) | map | noise(Text)
+type Move = cut(Small) | snip(Small) | tie(Small, Pull) | undo | wait(Small) | map | noise(Text)
 
 fn Move.line(self) -> Text {
   match self {
     :cut(number) => "cut {number}"
+    :snip(number) => "snip {number}"
     :tie(number, pull) => "tie {number} {pull.name}"
     :undo => "undo"
     :wait(years) => "next {years}"
@@ -119,7 +120,7 @@ test "after any moves, undo walks back through the winter, and the allowance sho
     before = copy session.game
     reply = session.answer(move.line())
     if session.is_finished() { return }
-    if reply.any(line => line.starts_with("You cut")) {
+    if reply.any(line => line.starts_with("You cut") or line.starts_with("You snip")) {
       made.push((before, "cut"))
     } else if reply.any(line => line.starts_with("You tie")) {
       made.push((before, "tie"))
@@ -155,7 +156,7 @@ test "each other refusal has its own words" {
 test "a move, or its undoing, shows the picture and the forecast of the tree as it now is" {
   var session = after(["next 5", "tie 3 down"])
   stale = report.winter(session.game).join("\n")
-  reply = session.answer(each("cut 3", "tie 3 up", "undo")).join("\n")
+  reply = session.answer(each("cut 3", "snip 7", "tie 3 up", "undo")).join("\n")
   page = report.winter(session.game).join("\n")
 
   drawing = reply.cut_text("\nYou ").0
@@ -294,7 +295,7 @@ fn section(page: [Text], from: Str, to: Str) -> List<Text> {
 }
 
 test "in any winter, ahead shows what next then does, and looking changes nothing" {
-  for game in winters(each(0..4))[..59] {
+  for game in winters(each(0..4), with_snips: each(false, true))[..59] {
     var session = Session { game }
     _ = session.answer("cut {game.tree.branches.keys().last() else 1}")
     before = copy session

@@ -98,7 +98,7 @@ fn steps_to(tree: Tree, joint: Joint) -> Int {
 }
 
 test "on a tree that's cut and tied, each shoot has its own bud, clear air and sap that reaches" {
-  for game in winters(each(0..8)) {
+  for game in winters(each(0..8), with_snips: each(false, true)) {
     var tree = copy game.tree, rng = random.new(game.year)
     shoots = pass(edit tree, edit rng).shoots
     expect Set.of(shoots.map(shoot => shoot.from)).size == shoots.size
@@ -232,8 +232,9 @@ fn model_fates(tree: Tree, shoots: [Shoot]) -> Map<Joint, Fate> {
 
 test "in any year of a game, each bud's fate is what a slow model gives" {
   var seen = List<Fate>()
+  with_snips = each(false, true)
   for seed in 0..6 {
-    for game in winters(seed) {
+    for game in winters(seed, with_snips) {
       coming = game.forecast()
       fates = model_fates(coming.in_spring, coming.growth.shoots)
       for bud in game.tree.buds { expect coming.prospect(bud).fate == fates[bud.joint] }

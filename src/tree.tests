@@ -201,7 +201,7 @@ test "a snip brings down a kite that a tie has slid onto the last step" {
 }
 
 test "any snip in a game takes one step and what's on it, and moves nothing" {
-  for game in winters(each(0..4)) {
+  for game in winters(each(0..4), with_snips: each(false, true)) {
     before = game.tree
     for number, branch in before.branches {
       var after = copy before

@@ -4,13 +4,14 @@ set -e
 
 # A whole game, in which every winter tries each command.
 for year in $(seq 1 60); do
-  printf 'map\ntie %s down\ncut %s\ncut %s\nundo\nbuds %s\nahead\nkites\nlook\nnext\n' \
-    $((year % 9)) $((year % 23 + 8)) $((year % 7)) $((year % 11))
+  printf 'map\ntie %s down\nsnip %s\ncut %s\ncut %s\nundo\nbuds %s\nahead\nkites\nlook\nnext\n' \
+    $((year % 9)) $((year % 13)) $((year % 23 + 8)) $((year % 7)) $((year % 11))
 done > moves
 "$PROGRAM" --seed 1 < moves > out
 grep -q '^== Winter of year 60 of 60' out
 test "$(grep -c '^It is still the winter of year' out)" -eq 59
 grep -q '^There is no winter after this one\.$' out
+grep -q '^You snip branch ' out
 grep -q '^Bud 1 (height ' out
 grep -q '^== After 60 years' out
 grep -q '^Final score: [1-9][0-9]* points, with seed 1\.$' out
