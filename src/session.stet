@@ -1,7 +1,8 @@
 // Answers each line that the player types. It uses no ports.
 import ./commands { Command, Years }
 import ./game {
-  Game, Spent, allows_cut, allows_tie, cuts_each_winter, has_cut, has_tied, ties_each_winter,
+  Game, Spent, allows_cut, allows_snip, allows_tie, cuts_each_winter, has_cut, has_snipped,
+  has_tied, ties_each_winter,
 }
 import ./grid { Pull }
 import ./kites { Kind }
@@ -70,14 +71,16 @@ fn Session.obey(edit self, command: Command) -> List<Text> {
   // The move that's made is the one that was asked for, and undo can take it back.
   claim succeeds == match command {
     :cut(number) => allows_cut(old @game, number)
+    :snip(number) => allows_snip(old @game, number)
     :tie(number, pull) => allows_tie(old @game, number, pull)
     :buds(number) => (old @game).tree.branches.has(number)
     else => true
   }
 
   claim if succeeds and command is :cut(number) { has_cut(@game, old @game, number) }
+  claim if succeeds and command is :snip(number) { has_snipped(@game, old @game, number) }
   claim if succeeds and command is :tie(number, pull) { has_tied(@game, old @game, number, pull) }
-  claim if succeeds and command is :cut(_) | :tie(_, _) {
+  claim if succeeds and command is :cut(_) | :snip(_) | :tie(_, _) {
     identical(@earlier, old @earlier + [old @game])
   }
 
