@@ -14,6 +14,7 @@ sprout, why a woken bud stays shut, and what next spring would catch.
 | Command | What it does |
 |-|-|
 | `cut 2` | removes branch 2 and all that's on it, and wakes buds farther down |
+| `snip 3` | takes the last step off branch 3, and wakes buds from its new end down |
 | `tie 3 down` | bends branch 3 by a notch: `left`, `right`, `up` or `down` |
 | `undo` | takes back this winter's last move |
 | `next`, `next 5` | lets one year pass, or five |
@@ -21,6 +22,10 @@ sprout, why a woken bud stays shut, and what next spring would catch.
 | `ahead` | shows next winter as it will be if you do nothing more |
 | `map`, `look`, `kites` | shows the branches' numbers on the tree, the winter's page, or the collection |
 | `help`, `quit` | gives the rules, or ends the game |
+
+A snip uses one of the three cuts, and can duck a heavy kite or wake a twig's own buds. It takes any
+bud or kite on the last step, and leaves those nearer the foot. You can't snip the trunk, a branch of
+one step, or a step that another branch grows from.
 
 In the picture, `*` is a twig that can catch a kite, `+` is a shoot that this summer will grow, too
 late for this spring's kites, dots are the paths of those kites, and `<> >< vv [] &&` are kites that
@@ -32,17 +37,22 @@ and one that's well planned can pass 1,200.
 
 ## What's proved
 **Moves**
-- Once a command has been read, the cut or tie that's made is the one that it names.
+- Once a command has been read, the cut, snip or tie that's made is the one that it names.
 - A cut removes the named branch and everything that grows from it, with their buds and kites. Every
   other branch and kite stays as it was, and no other bud comes or goes.
-- After a cut, a bud between the wound and the ground is awake. The cut wakes the nearest two there
-  that were asleep, or all of them if there were fewer, and none elsewhere.
+- A snip takes the last step of the named branch, with any bud or kite on it, and no other wood.
+  Nothing that's left moves, and no other bud or kite comes or goes.
+- After a cut or a snip, a bud between the wound and the ground is awake. It wakes the nearest two
+  there that were asleep, or all of them if there were fewer, and none elsewhere. A snip's wound is
+  the branch's new end.
 - A tie turns one branch one notch the way that it's pulled, and changes no other branch, bud or
   kite. That branch and all that it carries end up above the ground and inside the picture.
-- While the winter's three cuts last, any branch but the trunk can be cut. While its two ties last,
+- While the winter's three cuts last, any branch but the trunk can be cut. It can be snipped instead
+  if it has more than one step and nothing grows from the last. While the winter's two ties last,
   any branch but the trunk can be tied if it's under ten years old, bends that way and has room.
-  Every other cut or tie is refused, and changes nothing. One that's made uses up one of the
-  allowance, and `undo` puts back the game as it was before it, but never reaches an earlier year.
+  Every other cut, snip or tie is refused, and changes nothing.
+- Each cut or snip uses up one of the same three cuts, and each tie one of the two ties. `undo` puts
+  back the game as it was before the move, but never reaches an earlier year.
 
 **Years**
 - A year is one spring, one summer and one autumn, and nothing else happens to the tree in it. The
@@ -82,7 +92,7 @@ are checked as it runs.
 ## What's only tested
 Besides those named above: reading commands, that `next` does nothing but pass years, the forecast
 and `ahead`, the list of kites in the collection, and all that's printed.
-Most of these tests play whole games with random cuts and ties.
+Most of these tests play whole games with random cuts and ties, both with and without snips.
 - The forecast and each year's story are compared with what then happens, and the score that's shown
   with the sum of the points in the stories.
 - Each `+` is a cell that new wood then fills, and each such cell has one unless a kite hides it.
