@@ -45,8 +45,9 @@ and one that's well planned can pass 1,200.
 - After a cut or a snip, a bud between the wound and the ground is awake. It wakes the nearest two
   there that were asleep, or all of them if there were fewer, and none elsewhere. A snip's wound is
   the branch's new end.
-- A tie turns one branch one notch the way that it's pulled, and changes no other branch, bud or
-  kite. That branch and all that it carries end up above the ground and inside the picture.
+- A tie turns one branch one notch the way that it's pulled. What grows from it is carried along
+  without turning, and all of it ends up above the ground and inside the picture. No branch, bud or
+  kite comes or goes. The branch's own kite may slide along it.
 - While the winter's three cuts last, any branch but the trunk can be cut. It can be snipped instead
   if it has more than one step and nothing grows from the last. While the winter's two ties last,
   any branch but the trunk can be tied if it's under ten years old, bends that way and has room.
@@ -61,10 +62,9 @@ and one that's well planned can pass 1,200.
   only if it meets none. This includes working out which cells each branch fills.
 - Each shoot comes from a bud that the tree had that winter, and is 2 to 4 steps long. The new wood
   costs no more than that summer's sugar. No bud appears on old wood, or stays awake past the summer.
-  A bud is held back only if it's below the unspent end bud of a twig. How hard it's held,
-  working out the sugar from light, and which buds get it, are only tested.
-- The wind snaps only a branch that can't hold its kites, the youngest first, and leaves none that
-  can't. It takes just those limbs, and wakes no buds.
+  Working out the sugar from light, and sharing it among the shoots, are only tested.
+- The wind snaps only a branch that can't hold its kites, the youngest first, until all that are left
+  can hold theirs. The trunk always holds. The wind takes just those limbs, and wakes no buds.
 - The kites and the wind depend only on the seed and the year, and a festival's wind is a breeze.
   Which kites fly, their paths, and how often each wind blows are only tested.
 - A year adds to the score the points of the kites that it caught, and in every tenth year, those of
@@ -75,16 +75,20 @@ and one that's well planned can pass 1,200.
 - `buds`, `ahead`, `look`, `map`, `kites` and `help` change nothing: not the tree, the weather, the
   allowance, or what `undo` takes back. `buds` is refused only for a branch that isn't there, and the
   others never are.
-- A bud is said to grow just when the forecast has a shoot from it, and its light is worked out under
-  this spring's catches. If it's said to be too far from the roots, too deeply asleep, too shaded or
-  held back, that's the first of those that's true, and the twig that's named holds it hardest, or is
-  the lowest number on a tie. The sums behind these, of reach, light, sleep and each tip's hold, are
-  only tested.
-- `no sugar left` and `hemmed in` are said only of a bud that stirs and that the sap reaches. With
-  `no sugar left`, the summer opens all the buds that it can pay for, and none weaker than that one.
+
+**Why a bud stays shut**
+- The summer gives a bud a reason for staying shut just when no shoot grows from it.
+- If the reason is `too far from the roots`, `too deeply asleep`, `too shaded` or `held back`, it's the
+  first of those that's true. A bud is held back only if it's below the unspent end bud of a twig.
+  Working out the sap's reach, the light, the bud's sleep, and which twig holds it back and how hard,
+  is only tested.
+- The reason is `no sugar left` or `hemmed in` only if the bud stirs and the sap reaches it. With
+  `no sugar left`, the summer opens one bud for each 28 sugar, and none is weaker than this one.
   That a bud that's `hemmed in` had its turn and found no room is only tested.
 
-The proofs stop at the game's state: they don't cover reading a line, or the words that are printed.
+The proofs stop at the game's state. They don't cover reading a line, or anything that's printed, so
+it's only tested that `buds` and the forecast show the summer's own reasons and light. Nor do they
+cover where on its branch a caught kite is drawn and casts its shade.
 They take as given the tables of headings, of kites' points and drag, and of the winds' force. They're
 about calls that return, so it isn't proved that the game can't crash or hang. Indexes and arithmetic
 are checked as it runs.
