@@ -42,3 +42,37 @@ as the twig in every `held back by`, having `buds` give every bud the same reaso
 kite at its branch's foot, for both the picture and its shade. The program has none of these faults,
 and has tests on all three. README.md now calls those parts only tested. It also now says that a tie
 moves what the branch carries, that the trunk never snaps, and that a bud opens for each 28 sugar.
+
+## 2027-01-07, at 250579e, a second look at the same code
+**No bug found.** I looked at what the last review took on trust, and at trees that random play
+seldom grows. As the issue asked, I didn't check what README.md calls proved.
+
+### What I tried
+- **Shoots.** A separate model checked 59,000 shoots in 595 whole games on the built program, on seeds
+  1000 to 1594. Each heading was one that the bud could choose, and the lengths, the order of turns,
+  `hemmed in` and `no sugar left` all agreed. So did catches, light, sugar, breaks and the score. The
+  model's rules came from NOTES.md and the code, so it would share a mistake in the design.
+- **Extreme trees.** Those games aimed at wide, leaning, tall, dense, drooping and bare trees, and at
+  sliding kites by ties and snips. They reached the picture's top and side, 124 branches, and kites in
+  the outermost column. Twigs, `+`, kites' letters, `map` and the `kites` list were right, and no line
+  passed 79 columns. A bare trunk sprouted in all 1,688 such summers. No game reached the forecast's
+  `too little for a shoot`.
+- **Weather,** for 36,000 years, printed by a scratch copy. Outside festivals the winds were 50%
+  breezes, 33% gales and 17% storms. Every festival had a breeze and a fourth kite. No path had a gap,
+  and the kites' mean height rose from 8 to 14.
+- **Replays.** Each of the 595 games printed the same when run again. And 300 games with no snips
+  printed exactly what the build from before the ticket (6a54f1b) prints.
+- **A real terminal,** with backspace, pasted lines, Ctrl-D and Ctrl-C. Also wrong options, a
+  byte-order mark, a folder as input, and a full or closed output. Each failure gave a message.
+
+### For the owner to decide
+These follow the rules as written. The last review's five points are still open too.
+1. **One wrong key can spoil or end a game, with no question asked.** `n` is beside `b`, and both take
+   a number. With seed 7, after `next 30`, typing `n 14` for `b 14` passes fourteen years, and `undo`
+   can't bring them back. `q` is beside `a`, and ends a game that isn't saved.
+2. **A tie can lay one twig along another, and no rule says which of them then catches.** With seed
+   1059, after `tie 2 up` and `tie 3 up`, the picture shows one twig, and it catches two kites. In all
+   905 such catches, the twig that grew first took the kite. The forecast names it correctly.
+3. **A hanging kite can be missing from the picture.** NOTES.md allows this, and it hid about 4% of
+   mine, whose shade still counted. With seed 1150, try `tie 3 up`, `tie 2 up` and `next`. The list of
+   branches does show the kite.
