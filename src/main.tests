@@ -24,6 +24,16 @@ test "quitting, or the end of the input, gives the score so far" with scenarios 
   })
 }
 
+test "q only says to type quit in full, and the game goes on" with scenarios {
+  with_game(() => {
+    advice = "Type quit in full to end the game, since it isn't saved.\n"
+    played = run_command("--seed 7", input: "q\nQ\nlook\nquit\nlook\n").stdout
+    expect played.contains("left this winter.\n{advice}{advice}\n== Winter of year 1 of 60 ")
+    expect played.count("== Winter of year") == 2
+    expect played.ends_with("Final score: 0 points, with seed 7.\n")
+  })
+}
+
 test "a seed has to be a number" with scenarios {
   with_game(() => { expect run_command("--seed oak").exit_code == 2 })
 }

@@ -380,3 +380,19 @@ test "a kite hangs on until a snip reaches its step" {
   expect session.answer("snip 11")
     .has("You snip branch 11, with Ada's paper swallow. Buds wake on 10.")
 }
+
+test "n with anything after it passes no years, and leaves the winter's moves to undo" {
+  var session = Session(7)
+  for line in ["next 30", "snip 14"] { _ = session.answer(line) }
+  for line in ["n 14", "N 1", "n x"] {
+    expect session.answer(line) == ["Type next in full to give a number of years, as in: next 5"]
+  }
+
+  page = session.answer("look")
+  expect page[1].starts_with("== Winter of year 31 of 60 == 329 points ")
+  expect page.last() == "You have 2 cuts and 2 ties left this winter."
+  expect session.answer("undo").has("You think better of it.")
+  expect session.answer("look") == last_answer(["next 30", "look"])
+  expect session.answer("next 14").join("\n").contains("== Winter of year 45 of 60 == 441 points ")
+  expect session.answer("n").join("\n").contains("== Winter of year 46 of 60 ")
+}
