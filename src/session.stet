@@ -40,6 +40,11 @@ pub fn Session.closing(self) -> List<Text> { report.ending(@game) }
 pub fn Session.answer(edit self, line: Str) -> List<Text> {
   require not @is_finished()
 
+  // One wrong key can't lose more than a year, or end the game early.
+  claim if line.lower_ascii().words().list() is [name, ..] and name.size == 1 {
+    @game.year <= old @game.year + 1 and not @has_quit
+  }
+
   command = commands.parse(line) catch mistake { return [mistake.advice] }
   @obey(command else return []) catch e {
     match e {
