@@ -19,6 +19,7 @@
 10. Looking changes nothing: not the tree, the weather, my allowance, or what `undo` takes back.
 11. A snip takes one step from the branch that I named, and no other wood.
 12. Cuts and snips together never come to more than three in a winter.
+13. A command that's typed as one letter never passes more than a year, and never quits.
 
 ## Other rules
 - A year runs winter (the player's moves), spring (kites, then any festival), summer, autumn (wind).
@@ -80,5 +81,7 @@
   few dots are all covered, may have none.
 - If `map` has no room to write a number in full on its branch, it says so under the picture.
 - The number of a branch that's gone is given to a later shoot.
+- `n` with anything after it, and `q` alone, only say to type the command in full. `q` with anything
+  after it isn't a command.
 - A blank line does nothing, and the end of the input is the same as `quit`.
 - A game isn't saved. The same seed and the same lines replay it exactly.

@@ -23,6 +23,9 @@ sprout, why a woken bud stays shut, and what next spring would catch.
 | `map`, `look`, `kites` | shows the branches' numbers on the tree, the winter's page, or the collection |
 | `help`, `quit` | gives the rules, or ends the game |
 
+A command's first letter will do, as in `b 2`, or `n` for one year. But `next 5` and `quit` have to be
+typed in full, since `undo` can't bring years back, and a game isn't saved.
+
 A snip uses one of the three cuts, and can duck a heavy kite or wake a twig's own buds. It takes any
 bud or kite on the last step, and leaves those nearer the foot. You can't snip the trunk, a branch of
 one step, or a step that another branch grows from.
@@ -37,6 +40,7 @@ and one that's well planned can pass 1,200.
 
 ## What's proved
 **Moves**
+- A command that's typed as one letter never passes more than a year, and never quits.
 - Once a command has been read, the cut, snip or tie that's made is the one that it names.
 - A cut removes the named branch and everything that grows from it, with their buds and kites. Every
   other branch and kite stays as it was, and no other bud comes or goes.
@@ -86,9 +90,9 @@ and one that's well planned can pass 1,200.
   `no sugar left`, the summer opens one bud for each 28 sugar, and none is weaker than this one.
   That a bud that's `hemmed in` had its turn and found no room is only tested.
 
-The proofs stop at the game's state. They don't cover reading a line, or anything that's printed, so
-it's only tested that `buds` and the forecast show the summer's own reasons and light. Nor do they
-cover where on its branch a caught kite is drawn and casts its shade.
+The proofs stop at the game's state. They don't cover reading a line, beyond the rule on one letter,
+or anything that's printed, so it's only tested that `buds` and the forecast show the summer's own
+reasons and light. Nor do they cover where on its branch a caught kite is drawn and casts its shade.
 They take as given the tables of headings, of kites' points and drag, and of the winds' force. They're
 about calls that return, so it isn't proved that the game can't crash or hang. Indexes and arithmetic
 are checked as it runs.

@@ -25,6 +25,8 @@ pub table Mistake | advice: Str {
   bad_tie         | "Name a branch and left, right, up or down, as in: tie 3 down"
   bad_next        | "Give a number of years from 1 to 60, as in: next 5"
   bad_buds        | "Name one branch, as in: buds 3"
+  short_next      | "Type next in full to give a number of years, as in: next 5"
+  short_quit      | "Type quit in full to end the game, since it isn't saved."
   unknown         | "That isn't a command. Type help to see them."
 }
 
@@ -44,11 +46,12 @@ pub fn parse(line: Str) -> Command? {
     )
     ["tie" | "t", ..] => fail Mistake.bad_tie
     ["next" | "n"] => :next(1)
-    ["next" | "n", years] => {
+    ["next", years] => {
       count = years.to_int() else fail Mistake.bad_next
       :next(Years.of(count) else fail Mistake.bad_next)
     }
-    ["next" | "n", ..] => fail Mistake.bad_next
+    ["next", ..] => fail Mistake.bad_next
+    ["n", ..] => fail Mistake.short_next
     ["buds" | "b", number] => :buds(number.to_int() else fail Mistake.bad_buds)
     ["buds" | "b", ..] => fail Mistake.bad_buds
     ["undo" | "u"] => :undo
@@ -57,7 +60,8 @@ pub fn parse(line: Str) -> Command? {
     ["map" | "m"] => :map
     ["kites" | "k"] => :kites
     ["help" | "h" | "?"] => :help
-    ["quit" | "q"] => :quit
+    ["quit"] => :quit
+    ["q"] => fail Mistake.short_quit
     else => fail Mistake.unknown
   }
 }
@@ -85,5 +89,7 @@ test "a line that's wrong says how" {
   expect parse(each("tie", "tie 2", "tie left 2", "tie 2 sideways")) fails :bad_tie
   expect parse(each("next 0", "next -1", "next 61", "next year", "next 1 2")) fails :bad_next
   expect parse(each("buds", "b", "buds x", "buds 1.5", "buds 1 2")) fails :bad_buds
-  expect parse(each("prune 2", "quit now", "ahead 2", "é")) fails :unknown
+  expect parse(each("n 14", " N\t1", "n x", "n 0", "n 1 2")) fails :short_next
+  expect parse(each("q", " Q ")) fails :short_quit
+  expect parse(each("prune 2", "quit now", "q now", "ahead 2", "é")) fails :unknown
 }

@@ -161,7 +161,7 @@ fn lines_of(text: Str) -> List<Text> { text.lines().map(line => copy line) }
 
 fn help() -> List<Text> {
   page = """
-    Commands (their first letters will do):
+    Commands (their first letters will do, but type "next N" and "quit" in full):
       cut N      remove branch N and all that's on it ({cuts_each_winter} cuts each winter)
       snip N     take the last step off branch N, with any bud or kite on it, if no
                  branch grows from that step (uses a cut, and wakes buds like one)
@@ -173,7 +173,7 @@ fn help() -> List<Text> {
       map        draw the tree with its branches' numbers
       look       show this winter's page again
       kites      list the collection
-      quit       end the game
+      quit       end the game, which isn't saved
 
     Spring: Kites fly along the dotted paths, and snag on the first free twig (*).
       Wood is a twig for {twig_years} years, and holds one kite. It can be tied for {supple_years} years.

@@ -228,8 +228,9 @@ test "an older tree has other reasons, and gaps where its buds are spent" {
   ]
 }
 
-test "help explains snip, buds, ahead, the plus and each reason" {
+test "help explains short forms, snip, buds, ahead, the plus and each reason" {
   topic = each(
+    `type "next N" and "quit" in full`,
     "snip N",
     "buds N",
     "ahead ",
