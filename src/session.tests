@@ -397,3 +397,15 @@ test "n with anything after it passes no years, and leaves the winter's moves to
   expect session.answer("next 14").join("\n").contains("== Winter of year 45 of 60 == 441 points ")
   expect session.answer("n").join("\n").contains("== Winter of year 46 of 60 ")
 }
+
+test "a refused snip names the branch to cut, and is made once that's cut" {
+  var session = Session(7)
+  _ = session.answer("next 12")
+  expect session.answer("snip 5") == ["Branch 7 grows from its last step. Cut that one first."]
+  expect session.answer("snip 6") == ["Branch 4 grows from its last step. Cut that one first."]
+  expect session.answer("snip 12") == ["Branch 13 grows from its last step. Cut that one first."]
+  expect session.game.cuts_left == 3
+
+  _ = session.answer("cut 7")
+  expect session.answer("snip 5").any(line => line.starts_with("You snip branch 5"))
+}
