@@ -409,3 +409,23 @@ test "a refused snip names the branch to cut, and is made once that's cut" {
   _ = session.answer("cut 7")
   expect session.answer("snip 5").any(line => line.starts_with("You snip branch 5"))
 }
+
+test "in any winter, a snip that a branch is in the way of names it, and needs no other cut" {
+  var refused = 0
+  for game in winters(each(0..4), with_snips: each(false, true)) {
+    for other, branch in game.tree.branches {
+      base = branch.base else continue
+      is_on_last_step = base.step == game.tree.branches[base.branch].length
+      if base.branch == 1 or base.step == 1 or not is_on_last_step { continue }
+
+      var session = Session { game }, tree = copy game.tree
+      expect session.answer("snip {base.branch}")
+        == ["Branch {other} grows from its last step. Cut that one first."]
+      _ = tree.cut(other)
+      expect tree.snip(base.branch) succeeds
+      refused += 1
+    }
+  }
+
+  expect refused > 20
+}
