@@ -1,9 +1,7 @@
 # Notes
 
 ## Open questions
-- What should `snip` do when another branch grows from the last step? The ticket takes no other wood
-  and moves no other branch, which would leave that one floating, against rule 6. So it's refused, with
-  `Another branch grows from its last step. Cut that one first.`
+None.
 
 ## Rules that must always hold
 1. A cut takes the branch that I named, with everything growing or hanging from it, and nothing else.
@@ -20,6 +18,7 @@
 11. A snip takes one step from the branch that I named, and no other wood.
 12. Cuts and snips together never come to more than three in a winter.
 13. A command that's typed as one letter never passes more than a year, and never quits.
+14. The branch that a refused snip tells me to cut is the one that grows from its last step.
 
 ## Other rules
 - A year runs winter (the player's moves), spring (kites, then any festival), summer, autumn (wind).

@@ -28,7 +28,7 @@ typed in full, since `undo` can't bring years back, and a game isn't saved.
 
 A snip uses one of the three cuts, and can duck a heavy kite or wake a twig's own buds. It takes any
 bud or kite on the last step, and leaves those nearer the foot. You can't snip the trunk, a branch of
-one step, or a step that another branch grows from.
+one step, or a step that another branch grows from. In that last case, you're told which branch to cut.
 
 In the picture, `*` is a twig that can catch a kite, `+` is a shoot that this summer will grow, too
 late for this spring's kites, dots are the paths of those kites, and `<> >< vv [] &&` are kites that
@@ -56,6 +56,8 @@ and one that's well planned can pass 1,200.
   if it has more than one step and nothing grows from the last. While the winter's two ties last,
   any branch but the trunk can be tied if it's under ten years old, bends that way and has room.
   Every other cut, snip or tie is refused, and changes nothing.
+- If a snip is refused because of another branch, that branch does grow from its last step. That it's
+  the only one there, and that its number is then printed, are only tested.
 - Each cut or snip uses up one of the same three cuts, and each tie one of the two ties. `undo` puts
   back the game as it was before the move, but never reaches an earlier year.
 

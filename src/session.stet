@@ -8,7 +8,7 @@ import ./grid { Pull }
 import ./kites { Kind }
 import ./picture
 import ./report
-import ./tree { Number, Refusal, supple_years, twig_years }
+import ./tree { Number, Refusal, grows_from_last_step, supple_years, twig_years }
 
 pub type Session {
   game: Game,
@@ -55,14 +55,14 @@ pub fn Session.answer(edit self, line: Str) -> List<Text> {
   }
 }
 
-table explain_refusal(refusal: Refusal) -> Str {
-  :no_such_branch   => "There's no branch with that number. Type map to see them."
-  :is_trunk         => "The trunk can't be cut or tied."
-  :too_stiff        => "That wood is too old to bend."
-  :wont_bend        => "That branch won't bend that way."
-  :out_of_sky       => "That would push the limb into the ground or out of the picture."
-  :too_short        => "That branch is too short to snip. Cut it instead."
-  :end_bears_branch => "Another branch grows from its last step. Cut that one first."
+table explain_refusal(refusal: Refusal) -> Text {
+  :no_such_branch          => "There's no branch with that number. Type map to see them."
+  :is_trunk                => "The trunk can't be cut or tied."
+  :too_stiff               => "That wood is too old to bend."
+  :wont_bend               => "That branch won't bend that way."
+  :out_of_sky              => "That would push the limb into the ground or out of the picture."
+  :too_short               => "That branch is too short to snip. Cut it instead."
+  :end_bears_branch(other) => "Branch {other} grows from its last step. Cut that one first."
 }
 
 fn Session.obey(edit self, command: Command) -> List<Text> {
@@ -87,6 +87,11 @@ fn Session.obey(edit self, command: Command) -> List<Text> {
   claim if succeeds and command is :tie(number, pull) { has_tied(@game, old @game, number, pull) }
   claim if succeeds and command is :cut(_) | :snip(_) | :tie(_, _) {
     identical(@earlier, old @earlier + [old @game])
+  }
+
+  // The branch that a refused snip says to cut is the one that's in its way.
+  claim if fails :end_bears_branch(other) {
+    command is :snip(number) and grows_from_last_step(old @game.tree, other, number)
   }
 
   claim if command is :undo {

@@ -143,7 +143,7 @@ test "each other refusal has its own words" {
   (moves, line, reason) = each(
     ("next 10", "tie 2 down", "That wood is too old to bend."),
     ("tie 3 up", "tie 3 up", "That branch won't bend that way."),
-    ("next", "snip 2", "Another branch grows from its last step. Cut that one first."),
+    ("next", "snip 2", "Branch 4 grows from its last step. Cut that one first."),
     ("snip 3,snip 3,snip 2", "cut 2", "You have no cuts left this winter."),
     ("snip 3,snip 3,snip 2", "snip 1", "You have no cuts left this winter."),
     ("next 9,cut 10,cut 9,cut 6", "cut 7", "You have no cuts left this winter."),

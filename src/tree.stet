@@ -401,7 +401,7 @@ pub type Refusal =
   | wont_bend
   | out_of_sky
   | too_short
-  | end_bears_branch
+  | end_bears_branch(Number)
 
 // Returns the joint that a branch grows from, if it's one that the player may work on.
 fn Tree.base_of(self, number: Number) -> Joint {
@@ -497,6 +497,11 @@ pub spec fn can_snip(tree: Tree, number: Number) -> Bool {
     }
 }
 
+pub spec fn grows_from_last_step(tree: Tree, other: Number, number: Number) -> Bool {
+  tree.branches.get(number) is some(branch)
+    and tree.branches.get(other)?.base == Joint { branch: number, step: branch.length }
+}
+
 // Says that `after` is `before` without one branch's last step, and any bud or kite on that step.
 // The other branches are just as they were, there are no new ones, and no time has passed.
 pub spec fn is_snipped(after: Tree, before: Tree, number: Number) -> Bool {
@@ -540,6 +545,7 @@ pub fn Tree.snip(edit self, number: Number) -> Snip {
   claim succeeds == can_snip(old self, number)
   claim if fails { identical(self, old self) } else { is_snipped(self, old self, number) }
   claim if succeeds { is_outcome(result, self, old self, number) }
+  claim if fails :end_bears_branch(other) { grows_from_last_step(old self, other, number) }
 
   // The tree loses just one step of wood, and none of the rest moves.
   claim if succeeds { total_length(@branches) == total_length(old @branches) - 1 }
@@ -550,7 +556,8 @@ pub fn Tree.snip(edit self, number: Number) -> Snip {
   _ = @base_of(number)
   end = Joint { branch: number, step: @branches[number].length }
   if end.step == 1 { fail Refusal.too_short }
-  if @branches.any((_, branch) => branch.base == end) { fail Refusal.end_bears_branch }
+  in_the_way = @branches.keys().first_where(other => @branches[other].base == end)
+  if in_the_way is some(other) { fail Refusal.end_bears_branch(other) }
 
   @branches[number].length -= 1
   @buds.retain(bud => bud.joint != end)

@@ -173,7 +173,7 @@ test "a snip is refused for the trunk, a missing branch, one step, or an end tha
   expect tree.snip(1) fails :is_trunk
   expect tree.snip(each(0, -1, 7)) fails :no_such_branch
   expect tree.snip(each(2, 4)) fails :too_short  // 4 bears a branch as well.
-  expect tree.snip(3) fails :end_bears_branch
+  expect tree.snip(3) fails :end_bears_branch(4)
   expect tree == before
 }
 
