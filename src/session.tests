@@ -429,3 +429,39 @@ test "in any winter, a snip that a branch is in the way of names it, and needs n
 
   expect refused > 20
 }
+
+test "a bud with too little sugar comes with what another would need" {
+  var session = Session(25)
+  for line in ["snip 2", "next"] { _ = session.answer(line) }
+  on_sugar = "One bud opens for each 28 sugar: another would need 56, and there's 55."
+  expect session.answer("snip 4").last_items(5)[..3] == [
+    "  Bud 2 on branch 4 is awake, but stays shut: too little sugar.",
+    "  {on_sugar}",
+    "  Autumn's breeze does no harm.",
+  ]
+
+  twig = session.answer("buds 4")
+  expect twig[..2].all(line => line.ends_with("): too little sugar."))
+  expect twig[2].starts_with("Bud 3 (") and twig[2].contains("): grows ")
+  expect twig[3..] == [on_sugar]
+
+  trunk = session.answer("buds 1")
+  expect trunk.size == 3 and trunk.all(line => line.ends_with("): held back by 3."))
+}
+
+test "the forecast's line on sugar comes once, and only if a bud that it shows has too little" {
+  expect not Session(7).opening().any(line => line.contains("One bud opens"))
+
+  shut = section(last_answer(["snip 3", "snip 2"]), "  Summer's", "  Autumn's")[1..]
+  expect shut[..3].all(line => line.ends_with(" is awake, but stays shut: too little sugar."))
+  expect shut[3..] == ["  One bud opens for each 28 sugar: another would need 56, and there's 51."]
+}
+
+test "the sugar that another bud would need counts the shoots on other branches" {
+  var session = Session(17)
+  _ = session.answer("next 2")
+  short = session.answer("buds 3")
+  expect short.count(line => line.ends_with("): too little sugar.")) == 2
+  expect short.last() == "One bud opens for each 28 sugar: another would need 84, and there's 66."
+  expect session.answer("buds 5").map(line => copy line[..5]) == ["Bud 1", "Bud 2", "Bud 3"]
+}
