@@ -139,6 +139,32 @@ test "the forecast lists just the awake buds that grow nothing, by branch and th
   expect reasons.keys().sorted() == possible
 }
 
+test "wherever buds' lines blame sugar, one more gives a need that the summer's sugar falls short of" {
+  var needs = Set<Int>()
+  for game in winters(each(0..4), with_snips: each(false, true)) {
+    var later = copy game
+    growth = later.pass_year().growth
+    need = 28 * (growth.shoots.size + 1)
+    on_sugar =
+      "One bud opens for each 28 sugar: another would need {need}, and there's {growth.sugar}."
+
+    listings = game.tree.branches.keys().last_items(3).map(number => buds(game, number))
+    for lines in listings + [forecast(game)] {
+      blames_sugar = lines.any(line => line.contains("Bud ") and line.contains("sugar"))
+      expect lines.count(line => line.contains("One bud opens")) == if blames_sugar { 1 } else { 0 }
+      if not blames_sugar { continue }
+
+      last = lines.find_last_where(line => line.contains("Bud ")) else panic("no line is on a bud")
+      indent = lines[last].cut_text("Bud ").0
+      expect lines[last + 1] == "{indent}{on_sugar}" and lines[last + 1].size < 80
+      expect need - 28 <= growth.sugar < need
+      needs.add(need)
+    }
+  }
+
+  expect needs.size >= 2
+}
+
 test "next spring's catch is what a second idle year adds to the collection, and to the score" {
   for game in winters(each(0..4), with_snips: each(false, true)) {
     lines = forecast(game)
