@@ -50,7 +50,7 @@ None.
   3. `too shaded`: it wouldn't stir in its own light, even with no tip holding it back.
   4. `held back by 7`: only tips stop it stirring. That's the twig that holds it hardest, or the
      lowest number on a tie.
-  5. `no sugar left`: the summer has opened all the buds that it can pay for before this one's turn.
+  5. `too little sugar`: the summer has opened all the buds that it can pay for before this one's turn.
   6. `hemmed in`: its turn comes, and there's no room.
 - Sugar comes from the roots, and from leaves on twigs and on the ends of limbs. All wood costs
   upkeep, at 1 sugar for every 2 steps, and sugar that isn't spent is lost.
@@ -73,6 +73,9 @@ None.
   supposes no more moves this winter or next, and leaves out festival points.
 - `buds` numbers a bud by its step from the branch's foot, so spent buds leave gaps. The light that it
   shows is this summer's, under this spring's catches.
+- If any bud that the forecast or `buds` shows has `too little sugar`, one line follows the last line
+  on buds, indented as they are. It gives the least sugar that would pay for one more bud than this
+  summer opens, and then this summer's sugar.
 - `ahead` shows the picture, branch list and forecast that `next` would, except in year 60, which has
   no winter after it. Both `ahead` and `buds` are free, and work with no cuts or ties left.
 - In the picture, a free twig or another kite can cover a kite. The list of branches shows them all.

@@ -9,7 +9,8 @@ reads and prints whole lines, 80 columns wide.
 
 Each winter shows the tree, its numbered branches, your collection, and a forecast of the year. You
 may make three cuts and two ties, and the forecast follows each one. It tells which branches will
-sprout, why a woken bud stays shut, and what next spring would catch.
+sprout, why a woken bud stays shut, and what next spring would catch. One bud opens for each 28 sugar,
+so a bud can have `too little sugar` while some goes unspent. You're then told what another would need.
 
 | Command | What it does |
 |-|-|
@@ -88,8 +89,8 @@ and one that's well planned can pass 1,200.
   first of those that's true. A bud is held back only if it's below the unspent end bud of a twig.
   Working out the sap's reach, the light, the bud's sleep, and which twig holds it back and how hard,
   is only tested.
-- The reason is `no sugar left` or `hemmed in` only if the bud stirs and the sap reaches it. With
-  `no sugar left`, the summer opens one bud for each 28 sugar, and none is weaker than this one.
+- The reason is `too little sugar` or `hemmed in` only if the bud stirs and the sap reaches it. With
+  `too little sugar`, the summer opens one bud for each 28 sugar, and none is weaker than this one.
   That a bud that's `hemmed in` had its turn and found no room is only tested.
 
 The proofs stop at the game's state. They don't cover reading a line, beyond the rule on one letter,

@@ -3,7 +3,7 @@ import ./game { Catch, Game, Pass, Year, last_year }
 import ./grid { Heading }
 import ./kites { Kind, Kite }
 import ./picture
-import ./summer { Fate, Growth, has_taken_turns }
+import ./summer { Fate, Growth, has_taken_turns, sugar_per_bud }
 import ./tree { Cut, Fallen, Joint, Number, Refusal, Snip, Tree }
 
 const page_width = 78
@@ -120,9 +120,18 @@ fn fate_words(fate: Fate) -> Text {
     :too_deeply_asleep => "too deeply asleep"
     :too_shaded => "too shaded"
     :held_back(twig) => "held back by {twig}"
-    :no_sugar_left => "no sugar left"
+    :too_little_sugar => "too little sugar"
     :hemmed_in => "hemmed in"
   }
+}
+
+// Gives the figures behind "too little sugar", if any of the buds that were shown has that reason.
+fn sugar_note(growth: Growth, shown: [Fate]) -> List<Text> {
+  if not shown.has(:too_little_sugar) { return [] }
+  need = (growth.shoots.size + 1) * sugar_per_bud
+  [
+    "One bud opens for each {sugar_per_bud} sugar: another would need {need}, and there's {growth.sugar}.",
+  ]
 }
 
 // Lists a branch's buds from foot to tip, with what this summer will do with each.
@@ -130,12 +139,16 @@ pub fn buds(game: Game, number: Number) -> List<Text> {
   if not game.tree.branches.has(number) { fail Refusal.no_such_branch }
   coming = game.forecast()
   on_branch = game.tree.buds.filter(bud => bud.joint.branch == number)
-  on_branch.sorted_by(bud => bud.joint.step).map(bud => {
+  var lines = List<Text>(), fates = List<Fate>()
+  for bud in on_branch.sorted_by(bud => bud.joint.step) {
     prospect = coming.prospect(bud)
     awake = if bud.is_awake { ", awake" } else { "" }
     facts = "height {game.tree.cell_at(bud.joint).y}, light {prospect.sunlight}{awake}"
-    "Bud {bud.joint.step} ({facts}): {fate_words(prospect.fate)}."
-  })
+    lines.push("Bud {bud.joint.step} ({facts}): {fate_words(prospect.fate)}.")
+    fates.push(prospect.fate)
+  }
+
+  lines + sugar_note(coming.growth, fates)
 }
 
 // When nothing will grow, this says what the player could do about it.
@@ -146,7 +159,7 @@ fn growth_forecast(growth: Growth) -> Text {
     branches.dedup()
     count = growth.shoots.size.with_noun("shoot", "shoots")
     "{start} grows {count} (+), on {listed(branches.map(number => "{number}"))}."
-  } else if growth.sugar < summer.sugar_per_bud {
+  } else if growth.sugar < sugar_per_bud {
     "{start} is too little for a shoot. Cut shade or old wood."
   } else {
     "{start} goes unused. Cut to wake buds that have room."
@@ -157,11 +170,17 @@ fn shut_bud_forecasts(coming: Year) -> List<Text> {
   proved require has_taken_turns(coming.in_spring, coming.growth)
 
   awake = coming.in_spring.buds.filter(bud => bud.is_awake)
-  awake.sorted_by(bud => (bud.joint.branch, bud.joint.step)).filter_map(bud => {
+  var lines = List<Text>(), fates = List<Fate>()
+  for bud in awake.sorted_by(bud => (bud.joint.branch, bud.joint.step)) {
     fate = coming.prospect(bud).fate
-    if fate is :grows(_) { return none }
-    "Bud {bud.joint.step} on branch {bud.joint.branch} is awake, but stays shut: {fate_words(fate)}."
-  })
+    if fate is :grows(_) { continue }
+    lines.push(
+      "Bud {bud.joint.step} on branch {bud.joint.branch} is awake, but stays shut: {fate_words(fate)}."
+    )
+    fates.push(fate)
+  }
+
+  lines + sugar_note(coming.growth, fates)
 }
 
 fn next_spring_forecast(passes: [Pass]) -> Text {

@@ -83,7 +83,9 @@ test "the forecast names the twig that each kite then hangs on, and every branch
         bud.is_awake and past.growth.shoots.all(shoot => shoot.from != bud.joint)
       })
 
-      autumn = lines[past.passes.size + 1 + shut..lines.size - if game.year < 60 { 1 } else { 0 }]
+      on_sugar = if lines.any(line => line.ends_with("too little sugar.")) { 1 } else { 0 }
+      before_autumn = past.passes.size + 1 + shut + on_sugar
+      autumn = lines[before_autumn..lines.size - if game.year < 60 { 1 } else { 0 }]
       expect autumn.all(line => line.starts_with("  Autumn's {past.wind.name} "))
       text = unwrapped(autumn)
       expect text.contains("does no harm") == past.breaks.is_empty()
@@ -134,9 +136,9 @@ test "the forecast lists just the awake buds that grow nothing, by branch and th
   expect most >= 4
 
   // A woken bud always stirs. Sap reaches one that a cut woke, as it did the branch above it.
-  var possible: List<Text> = ["hemmed in.", "no sugar left."]
+  var possible: List<Text> = ["hemmed in.", "too little sugar."]
   if with_snips { possible.push("too far from the roots.") }
-  expect reasons.keys().sorted() == possible
+  expect reasons.keys().sorted() == possible.sorted()
 }
 
 test "wherever buds' lines blame sugar, one more gives a need that the summer's sugar falls short of" {

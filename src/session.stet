@@ -191,7 +191,7 @@ fn help() -> List<Text> {
         too deeply asleep       Wake it, with a cut or a snip just above it.
         too shaded              Cut or tie aside what shades it, or wake it.
         held back by 7          Cut twig 7 or tie it down, or wake the bud.
-        no sugar left           Cut shade, old wood or stronger buds, or wake it.
+        too little sugar        Cut shade, old wood or stronger buds, or wake it.
         hemmed in               Cut or tie aside the wood around it.
     Autumn: The wind pulls on the kites, and snaps a limb that holds too many.
     Score: A kite scores when it's caught, and again at each festival, every tenth

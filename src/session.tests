@@ -204,16 +204,23 @@ test "the forecast ends with next spring's catch, except in the last year" {
 
 test "buds gives each bud's height, light and fate, and follows the winter's moves" {
   expect last_answer(["buds 2"]) == [
-    "Bud 1 (height 5, light 88): no sugar left.",
+    "Bud 1 (height 5, light 88): too little sugar.",
     "Bud 2 (height 6, light 100): grows 4 steps, steep right.",
+    "One bud opens for each 28 sugar: another would need 56, and there's 54.",
   ]
-  expect last_answer(["buds 1"]).last() == "Bud 3 (height 4, light 50): held back by 2."
-  expect last_answer(["tie 3 down", "buds 1"]).last()
-    == "Bud 3 (height 4, light 61): no sugar left."
+  expect last_answer(["buds 1"])[2..] == [
+    "Bud 3 (height 4, light 50): held back by 2.",
+    "One bud opens for each 28 sugar: another would need 56, and there's 54.",
+  ]
+  expect last_answer(["tie 3 down", "buds 1"])[2..] == [
+    "Bud 3 (height 4, light 61): too little sugar.",
+    "One bud opens for each 28 sugar: another would need 56, and there's 54.",
+  ]
   expect last_answer(["cut 2", "b 1"]) == [
-    "Bud 1 (height 2, light 57): no sugar left.",
+    "Bud 1 (height 2, light 57): too little sugar.",
     "Bud 2 (height 3, light 57, awake): grows 4 steps, slanting left.",
-    "Bud 3 (height 4, light 57, awake): no sugar left.",
+    "Bud 3 (height 4, light 57, awake): too little sugar.",
+    "One bud opens for each 28 sugar: another would need 56, and there's 50.",
   ]
 }
 
@@ -239,16 +246,17 @@ test "help explains short forms, snip, buds, ahead, the plus and each reason" {
     "too deeply asleep",
     "too shaded",
     "held back by",
-    "no sugar left",
+    "too little sugar",
     "hemmed in",
   )
   expect help().any(line => line.contains(topic))
 }
 
 test "the forecast says why a woken bud stays shut" {
-  expect last_answer(["cut 2"]).last_items(5)[..4] == [
+  expect last_answer(["cut 2"]).last_items(6)[..5] == [
     "  Summer's 50 sugar grows 1 shoot (+), on 1.",
-    "  Bud 3 on branch 1 is awake, but stays shut: no sugar left.",
+    "  Bud 3 on branch 1 is awake, but stays shut: too little sugar.",
+    "  One bud opens for each 28 sugar: another would need 56, and there's 50.",
     "  Autumn's breeze does no harm.",
     "  Next spring would catch 1 of 3 kites (5 points).",
   ]
@@ -317,12 +325,13 @@ test "a snip shortens a twig, uses a cut, and wakes the twig's own buds" {
   answer = last_answer(["snip 3"])
   expect answer.has("You snip branch 3. Buds wake on 3.")
   expect answer.has("  Summer's 53 sugar grows 1 shoot (+), on 3.")
-  expect answer.has("  Bud 1 on branch 3 is awake, but stays shut: no sugar left.")
+  expect answer.has("  Bud 1 on branch 3 is awake, but stays shut: too little sugar.")
   expect answer.last() == "You have 2 cuts and 2 ties left this winter."
   expect last_answer(["snip 3", "look"]).any(line => line.ends_with("3* on 1   0y ^6"))
 
   buds = last_answer(["snip 3", "buds 3"])
-  expect buds.size == 2 and buds[1].starts_with("Bud 2 (height 6, light 100, awake): grows")
+  expect buds[1].starts_with("Bud 2 (height 6, light 100, awake): grows")
+  expect buds[2..] == ["One bud opens for each 28 sugar: another would need 56, and there's 53."]
 }
 
 test "the bud at a snipped twig's end is a growing tip, and undo takes the snip back" {

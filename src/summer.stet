@@ -367,7 +367,7 @@ pub type Fate =
   | too_deeply_asleep
   | too_shaded
   | held_back(Number)
-  | no_sugar_left
+  | too_little_sugar
   | hemmed_in
 
 pub data Prospect { sunlight: Int, fate: Fate }
@@ -389,7 +389,7 @@ spec fn is_true_fate(tree: Tree, growth: Growth, bud: Bud, fate: Fate) -> Bool {
       and stirs_if_not_held
       and vigor_of(tree, bud) <= 0
       and holds_hardest(tree, twig, bud.joint)
-    :no_sugar_left => is_shut and can_open(tree, bud) and is_outbid(tree, growth, bud)
+    :too_little_sugar => is_shut and can_open(tree, bud) and is_outbid(tree, growth, bud)
     :hemmed_in => is_shut and can_open(tree, bud) and growth.hemmed_in.has(bud.joint)
   }
 }
@@ -416,5 +416,5 @@ fn fate_of(tree: Tree, growth: Growth, bud: Bud, sunlight: Int) -> Fate {
     return :held_back(hardest_holder(tree, bud.joint) else panic("only a tip holds a bud back"))
   }
 
-  if growth.hemmed_in.has(bud.joint) { :hemmed_in } else { :no_sugar_left }
+  if growth.hemmed_in.has(bud.joint) { :hemmed_in } else { :too_little_sugar }
 }

@@ -210,7 +210,7 @@ fn model_fates(tree: Tree, shoots: [Shoot]) -> Map<Joint, Fate> {
     parent = tree.branches[joint.branch].heading
     ways = Heading.all.filter(way => way.rise >= 0 and (Int(way) - Int(parent)).abs() <= 2)
     if sugar < 28 {
-      fates[joint] = :no_sugar_left
+      fates[joint] = :too_little_sugar
     } else if not ways.any(way => model_fits(taken, foot, way, 2)) {
       fates[joint] = :hemmed_in
     } else {
@@ -244,5 +244,5 @@ test "in any year of a game, each bud's fate is what a slow model gives" {
 
   expect seen.any(fate => fate is :grows(_)) and seen.any(fate => fate is :held_back(_))
   expect Set.of(seen)
-    .has_all(Set.of([Fate.too_far, :too_deeply_asleep, :too_shaded, :no_sugar_left, :hemmed_in]))
+    .has_all(Set.of([Fate.too_far, :too_deeply_asleep, :too_shaded, :too_little_sugar, :hemmed_in]))
 }
