@@ -474,3 +474,22 @@ test "the sugar that another bud would need counts the shoots on other branches"
   expect short.last() == "One bud opens for each 28 sugar: another would need 84, and there's 66."
   expect session.answer("buds 5").map(line => copy line[..5]) == ["Bud 1", "Bud 2", "Bud 3"]
 }
+
+// Returns what help says to do about a reason, as one line.
+fn advice_on(reason: Str) -> Text {
+  rest = section(help(), "    {reason}", "Autumn:")
+  more_lines = rest[1..].find_where(line => not line.starts_with("     ")) else (rest.size - 1)
+  rest[..1 + more_lines].join(" ").words().list().join(" ")
+}
+
+test "help has advice for an upright twig, a bare end, and all that can hem a bud in" {
+  (reason, words) = each(
+    ("held back", "An upright twig is tied left or right"),
+    ("too deeply asleep", "A bud at a bare end can't be woken"),
+    ("too deeply asleep", "snipping it off wakes those below"),
+    ("hemmed in", "the ground"),
+    ("hemmed in", "the picture's edge"),
+    ("hemmed in", "room that a stronger bud has claimed"),
+  )
+  expect advice_on(reason).contains(words)
+}
