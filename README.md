@@ -108,7 +108,9 @@ Most of these tests play whole games with random cuts and ties, both with and wi
   with the sum of the points in the stories.
 - Each `+` is a cell that new wood then fills, and each such cell has one unless a kite hides it.
   Next spring's catch is what a second idle year then brings, and `ahead` prints what `next` then does.
-- Each bud's fate, with its reason, matches a slow model.
+- Each bud's fate, with its reason, matches a slow model. `help`'s advice on a bud that's held back,
+  too deeply asleep or hemmed in covers the move that the tree allows, or what's in the way.
+- The figures that follow `too little sugar` agree with the year that then comes.
 - Kites snag just where the picture shows twigs, and each branch's number is on that branch in the
   map, or else named under it. Each kite's letter is on its own path.
 - The sugar matches a slow model. Each shoot has its own bud, and grows into clear air in the picture.

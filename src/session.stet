@@ -188,11 +188,19 @@ fn help() -> List<Text> {
       This summer's shoots are drawn as +. They catch nothing this spring.
       A bud that stays shut gives one of these reasons. Here's what you can do:
         too far from the roots  Wake lower buds, or wait for the roots to spread.
-        too deeply asleep       Wake it, with a cut or a snip just above it.
+        too deeply asleep       Wake it, with a cut or a snip just above it. A
+                                bud at a bare end can't be woken, but snipping it
+                                off wakes those below. Cut a branch of one step
+                                instead. The trunk can't be snipped.
         too shaded              Cut or tie aside what shades it, or wake it.
-        held back by 7          Cut twig 7 or tie it down, or wake the bud.
+        held back by 7          Wake the bud, or cut twig 7, or tie it down if it
+                                can go lower. An upright twig is tied left or
+                                right instead.
         too little sugar        Cut shade, old wood or stronger buds, or wake it.
-        hemmed in               Cut or tie aside the wood around it.
+        hemmed in               A shoot would run into wood, the ground, the
+                                picture's edge, or room that a stronger bud has
+                                claimed. Cut or tie aside that wood or bud, or tie
+                                this bud's branch toward open air.
     Autumn: The wind pulls on the kites, and snaps a limb that holds too many.
     Score: A kite scores when it's caught, and again at each festival, every tenth
       year, if it's still hanging.
