@@ -19,6 +19,8 @@ None.
 12. Cuts and snips together never come to more than three in a winter.
 13. A command that's typed as one letter never passes more than a year, and never quits.
 14. The branch that a refused snip tells me to cut is the one that grows from its last step.
+15. Where free twigs share a cell, the oldest one catches the kite, or the lowest number among those
+    of one age.
 
 ## Other rules
 - A year runs winter (the player's moves), spring (kites, then any festival), summer, autumn (wind).

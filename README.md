@@ -35,6 +35,9 @@ In the picture, `*` is a twig that can catch a kite, `+` is a shoot that this su
 late for this spring's kites, dots are the paths of those kites, and `<> >< vv [] &&` are kites that
 you've caught.
 
+A tie can lay one twig along another. Where free twigs share a cell, the oldest catches, or the lowest
+number among those of one age. Each still holds its own kite, so what looks like one twig may catch two.
+
 A kite scores when it's caught, and again at each festival, every tenth year, if it's still hanging.
 But it shades the leaves, and the autumn wind pulls on it. A tree that's left alone scores about 450,
 and one that's well planned can pass 1,200.

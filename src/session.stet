@@ -182,6 +182,8 @@ fn help() -> List<Text> {
 
     Spring: Kites fly along the dotted paths, and snag on the first free twig (*).
       Wood is a twig for {twig_years} years, and holds one kite. It can be tied for {supple_years} years.
+      Where free twigs share a cell, the oldest catches, or the lowest number
+      among those of one age. Each still holds its own kite.
     Summer: Leaves make sugar, and the buds in the best light spend it on shoots.
       A growing tip holds back the buds below it, and less so if it's tied down.
       Old buds sleep until a cut or a snip wakes them. Kites shade the leaves.

@@ -165,9 +165,9 @@ test "a move, or its undoing, shows the picture and the forecast of the tree as 
   expect reply.cut_text("If you do nothing more:").1 is some(forecast) and page.ends_with(forecast)
 }
 
-// Plays the lines in a new game with seed 7, and returns the answer to the last.
-fn last_answer(lines: [Str]) -> List<Text> {
-  var session = Session(7), answer = List<Text>()
+// Plays the lines in a new game, and returns the answer to the last.
+fn last_answer(lines: [Str], seed: Int = 7) -> List<Text> {
+  var session = Session(seed), answer = List<Text>()
   for line in lines { answer = session.answer(line) }
   answer
 }
@@ -236,13 +236,14 @@ test "an older tree has other reasons, and gaps where its buds are spent" {
   ]
 }
 
-test "help explains short forms, snip, buds, ahead, the plus and each reason" {
+test "help explains short forms, snip, buds, ahead, the plus, shared cells and each reason" {
   topic = each(
     `type "next N" and "quit" in full`,
     "snip N",
     "buds N",
     "ahead ",
     "drawn as +",
+    "the oldest catches",
     "too far from the roots",
     "too deeply asleep",
     "too shaded",
@@ -563,4 +564,17 @@ test "an upright twig, a bare end and the ground each keep a bud shut in a real 
   var session = Session(seed)
   for line in lines.split(',') { _ = session.answer(line) }
   expect advice_needed(session.game).has((reason, words)) and advice_on(reason).contains(words)
+}
+
+test "of two twigs of one age that share a cell, the lower number catches first" {
+  page = last_answer(["tie 2 up", "tie 3 up"], seed: 1059)
+  expect page.filter(line => line.contains("snags")).map(line => copy line[5..]) == [
+    "Otto's yellow diamond (2 points) snags on twig 2.",
+    "Bram's violet fish (4 points) snags on twig 3.",
+  ]
+}
+
+test "of two twigs that share a cell, the older catches, though its number is higher" {
+  expect last_answer(["cut 2", "tie 3 up", "next", "tie 2 left"], seed: 1379)
+    .has("  c: Kofi's violet diamond (2 points) snags on twig 3.")
 }
