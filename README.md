@@ -69,7 +69,8 @@ and one that's well planned can pass 1,200.
 - A year is one spring, one summer and one autumn, and nothing else happens to the tree in it. The
   game is over after exactly sixty.
 - A kite is caught only on a free twig, at the first cell of its path that one fills, and gets away
-  only if it meets none. This includes working out which cells each branch fills.
+  only if it meets none. This includes working out which cells each branch fills. Where free twigs
+  share that cell, the oldest catches, or the lowest number among those of one age.
 - Each shoot comes from a bud that the tree had that winter, and is 2 to 4 steps long. The new wood
   costs no more than that summer's sugar. No bud appears on old wood, or stays awake past the summer.
   Working out the sugar from light, and sharing it among the shoots, are only tested.

@@ -6,9 +6,10 @@ import ./light
 import ./storm { Break, Wind, has_blown, is_next_to_snap }
 import ./summer { Growth, Prospect, has_grown, has_taken_turns }
 import ./tree {
-  Bud, Cut, Joint, Number, Snip, Tree, can_snip, can_tie, grows_from_last_step, has_bud,
-  has_no_free_twig_at, has_same_wood, has_woken, is_cell_of, is_free_twig, is_limb, is_outcome,
-  is_snipped, is_tied, is_without_limb, keeps_other_buds, kites_move_no_joint, place_of, trunk,
+  Bud, Cut, Joint, Number, Snip, Tree, can_snip, can_tie, catches_before, grows_from_last_step,
+  has_bud, has_no_free_twig_at, has_same_wood, has_woken, is_cell_of, is_free_twig, is_limb,
+  is_outcome, is_snipped, is_tied, is_without_limb, keeps_other_buds, kites_move_no_joint, place_of,
+  trunk,
 }
 
 pub const last_year = 60
@@ -146,8 +147,17 @@ spec fn is_clear(winter: Tree, earlier: [Pass], cell: Cell) -> Bool {
   }
 }
 
-// Says that a kite hangs where its path first meets a twig that's still free, and that it got away
-// only if it met none.
+spec fn is_first_in_line(winter: Tree, earlier: [Pass], twig: Number, cell: Cell) -> Bool {
+  every other: Number, at: Int {
+    if is_still_free(winter, earlier, other)
+        and is_cell_of(winter.branches, other, at, point_of(cell)) {
+      not catches_before(winter, other, twig)
+    }
+  }
+}
+
+// Says that a kite hangs where its path first meets a twig that's still free, on the oldest of any
+// that share the cell, and that it got away only if it met none.
 spec fn has_flown(after: Tree, before: Tree, earlier: [Pass], pass: Pass) -> Bool {
   if pass.twig is some(twig) {
     is_still_free(before, earlier, twig)
@@ -155,6 +165,7 @@ spec fn has_flown(after: Tree, before: Tree, earlier: [Pass], pass: Pass) -> Boo
       and snag.kite == pass.flight.kite
       and any flown, cell in pass.flight.path {
         is_cell_of(before.branches, twig, snag.at, point_of(cell))
+          and is_first_in_line(before, earlier, twig, cell)
           and every passed in pass.flight.path[..flown] { is_clear(before, earlier, passed) }
       }
   } else {

@@ -743,28 +743,45 @@ pub spec fn has_no_free_twig_at(tree: Tree, cell: Cell) -> Bool {
   }
 }
 
+// Of two twigs in one cell, the older catches first, or the lower number if they're of one age.
+pub spec fn catches_before(tree: Tree, one: Number, other: Number) -> Bool {
+  tree.branches.get(one) is some(a)
+    and tree.branches.get(other) is some(b)
+    and (a.born < b.born or (a.born == b.born and one < other))
+}
+
+spec fn is_first_twig_at(tree: Tree, twig: Number, cell: Cell) -> Bool {
+  every other: Number, at: Int {
+    if is_free_twig(tree, other) and is_cell_of(tree.branches, other, at, point_of(cell)) {
+      not catches_before(tree, other, twig)
+    }
+  }
+}
+
 // One of a branch's cells, counted from its foot.
 data Spot { branch: Number, at: Int }
 
 fn Tree.free_twig_at(self, cell: Cell) -> Spot? {
   claim if result is some(spot) {
-    is_free_twig(self, spot.branch) and is_cell_of(@branches, spot.branch, spot.at, point_of(cell))
+    is_free_twig(self, spot.branch)
+      and is_cell_of(@branches, spot.branch, spot.at, point_of(cell))
+      and is_first_twig_at(self, spot.branch, cell)
   } else {
     has_no_free_twig_at(self, cell)
   }
 
-  for number, branch in @branches {
-    if @can_snag(branch) and @cells_of(number).find(cell) is some(at) {
-      return Spot { branch: number, at }
-    }
-  }
+  spots = @branches.filter_map((number, branch) => {
+    if not @can_snag(branch) { return none }
+    Spot { branch: number, at: try @cells_of(number).find(cell) }
+  })
 
-  none
+  spots.min_by(spot => (@branches[spot.branch].born, spot.branch))
 }
 
 // Hangs the kite on the first free twig in its path, and returns that twig's number.
 pub fn Tree.fly(edit self, flight: Flight) -> Number? {
-  // A kite is caught only on a free twig, at the first cell of its path that one fills.
+  // A kite is caught only on a free twig, at the first cell of its path that one fills. If several
+  // fill it, the oldest catches.
   claim if result is some(twig) {
     is_free_twig(old self, twig)
       and @branches.get(twig)?.snag is some(snag)
@@ -772,6 +789,7 @@ pub fn Tree.fly(edit self, flight: Flight) -> Number? {
       and @branches[twig] == Branch { ..(old @branches)[twig], snag }
       and any flown, cell in flight.path {
         is_cell_of(old @branches, twig, snag.at, point_of(cell))
+          and is_first_twig_at(old self, twig, cell)
           and every earlier in flight.path[..flown] { has_no_free_twig_at(old self, earlier) }
       }
   }
