@@ -211,6 +211,8 @@ fn fly_kites(edit tree: Tree, flights: [Flight]) -> List<Pass> {
 
     prove has_same_wood(tree, old tree)
     prove has_flown(tree, old tree, passes[..flown], passes[flown])
+
+    // The earlier kites still hang where they were caught.
     prove every order, pass in passes[..flown] { has_flown(tree, old tree, passes[..order], pass) }
   }
 
