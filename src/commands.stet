@@ -89,7 +89,11 @@ test "a line that's wrong says how" {
   expect parse(each("tie", "tie 2", "tie left 2", "tie 2 sideways")) fails :bad_tie
   expect parse(each("next 0", "next -1", "next 61", "next year", "next 1 2")) fails :bad_next
   expect parse(each("buds", "b", "buds x", "buds 1.5", "buds 1 2")) fails :bad_buds
+  expect parse(each("prune 2", "quit now", "ahead 2", "é")) fails :unknown
+}
+
+test "a number of years, and quitting, need the command in full" {
   expect parse(each("n 14", " N\t1", "n x", "n 0", "n 1 2")) fails :short_next
   expect parse(each("q", " Q ")) fails :short_quit
-  expect parse(each("prune 2", "quit now", "q now", "ahead 2", "é")) fails :unknown
+  expect parse("q now") fails :unknown
 }
