@@ -2,19 +2,24 @@ import ./grid { Cell, Heading }
 import ./samples { cells_marked, winters }
 import ./tree { Joint, Tree }
 
-fn after(lines: [Str]) -> Session {
-  var session = Session(1)
-  for line in lines { _ = session.answer(line) }
-  session
+// A session, and its answer to the last line that was typed.
+pub data Played { session: Session, answer: List<Text> }
+
+// Types the lines into a new game.
+pub fn play(seed: Int, lines: [Str]) -> Played {
+  var session = Session(seed), answer = List<Text>()
+  for line in lines { answer = session.answer(line) }
+  Played { session, answer }
 }
 
 test "undo takes back one move at a time, and gives it back to spend" {
-  expect after(["tie 3 down", "cut 2", "undo"]).game == after(["tie 3 down"]).game
-  expect after(["tie 3 down", "cut 2", "cut 9", "undo", "undo"]) == Session(1)
+  expect play(seed: 1, ["tie 3 down", "cut 2", "undo"]).session.game
+    == play(seed: 1, ["tie 3 down"]).session.game
+  expect play(seed: 1, ["tie 3 down", "cut 2", "cut 9", "undo", "undo"]).session == Session(1)
 }
 
 test "undo doesn't reach back past a year" {
-  var session = after(["cut 2", "next"])
+  var session = play(seed: 1, ["cut 2", "next"]).session
   expect session.answer("undo") == ["There's nothing to undo this winter."]
 }
 
@@ -34,23 +39,23 @@ test "a line that's refused says why, and changes nothing" {
     ("buds 1 2", "Name one branch, as in: buds 3"),
     ("dance", "That isn't a command. Type help to see them."),
   )
-  var session = after(["tie 3 down", "tie 3 up"])
+  var session = play(seed: 1, ["tie 3 down", "tie 3 up"]).session
   expect session.answer(line) == [reason]
-  expect session == after(["tie 3 down", "tie 3 up"])
+  expect session == play(seed: 1, ["tie 3 down", "tie 3 up"]).session
 }
 
 test "looking changes nothing, and fits the terminal" {
-  var session = after(["next 12"])
+  var session = play(seed: 1, ["next 12"]).session
   shown = session.answer(each("buds 1", "ahead", "look", "map", "kites", "help"))
   expect not shown.is_empty() and shown.all(line => line.size < 80)
-  expect session == after(["next 12"])
+  expect session == play(seed: 1, ["next 12"]).session
 }
 
 test "skipping years is the same as passing them one by one, and stops at sixty" {
-  expect after(["next 3"]) == after(["next", "next", "next"])
-  expect not after(["next 59"]).is_finished()
-  expect after(["next 59", "next 60"]) == after(["next 60"])
-  expect after(["next 60"]).is_finished()
+  expect play(seed: 1, ["next 3"]).session == play(seed: 1, ["next", "next", "next"]).session
+  expect not play(seed: 1, ["next 59"]).session.is_finished()
+  expect play(seed: 1, ["next 59", "next 60"]).session == play(seed: 1, ["next 60"]).session
+  expect play(seed: 1, ["next 60"]).session.is_finished()
 }
 
 type Small = Int where 0 <= it <= 12
@@ -102,7 +107,7 @@ test "after any moves, the tree is in the sky, and kites snag where the picture 
 }
 
 test "the year goes as the forecast said, and `next` plays just that year" {
-  var session = after(["tie 3 down", "next {each(1..30)}", each("", "cut 2")])
+  var session = play(seed: 1, ["tie 3 down", "next {each(1..30)}", each("", "cut 2")]).session
   var game = copy session.game
   promised = game.forecast()
   expect game.pass_year() == promised
@@ -141,21 +146,20 @@ test "after any moves, undo walks back through the winter, and the allowance sho
 }
 
 test "each other refusal has its own words" {
-  (moves, line, reason) = each(
-    ("next 10", "tie 2 down", "That wood is too old to bend."),
-    ("tie 3 up", "tie 3 up", "That branch won't bend that way."),
-    ("next", "snip 2", "Branch 4 grows from its last step. Cut that one first."),
-    ("snip 3,snip 3,snip 2", "cut 2", "You have no cuts left this winter."),
-    ("snip 3,snip 3,snip 2", "snip 1", "You have no cuts left this winter."),
-    ("next 9,cut 10,cut 9,cut 6", "cut 7", "You have no cuts left this winter."),
+  (moves, line, reason): (List<Str>, Str, Str) = each(
+    (["next 10"], "tie 2 down", "That wood is too old to bend."),
+    (["tie 3 up"], "tie 3 up", "That branch won't bend that way."),
+    (["next"], "snip 2", "Branch 4 grows from its last step. Cut that one first."),
+    (["snip 3", "snip 3", "snip 2"], "cut 2", "You have no cuts left this winter."),
+    (["snip 3", "snip 3", "snip 2"], "snip 1", "You have no cuts left this winter."),
+    (["next 9", "cut 10", "cut 9", "cut 6"], "cut 7", "You have no cuts left this winter."),
   )
-  var session = Session(7)
-  for move in moves.split(',') { _ = session.answer(move) }
+  var session = play(seed: 7, moves).session
   expect session.answer(line) == [reason]
 }
 
 test "a move, or its undoing, shows the picture and the forecast of the tree as it now is" {
-  var session = after(["next 5", "tie 3 down"])
+  var session = play(seed: 1, ["next 5", "tie 3 down"]).session
   stale = report.winter(session.game).join("\n")
   reply = session.answer(each("cut 3", "snip 7", "tie 3 up", "undo")).join("\n")
   page = report.winter(session.game).join("\n")
@@ -165,59 +169,52 @@ test "a move, or its undoing, shows the picture and the forecast of the tree as 
   expect reply.cut_text("If you do nothing more:").1 is some(forecast) and page.ends_with(forecast)
 }
 
-// Plays the lines in a new game, and returns the answer to the last.
-fn last_answer(lines: [Str], seed: Int = 7) -> List<Text> {
-  var session = Session(seed), answer = List<Text>()
-  for line in lines { answer = session.answer(line) }
-  answer
-}
-
 test "the picture shows the summer's shoots, and follows a cut and its undoing" {
   from_the_tip = Set.of(List.filled_by(4, at => Cell { x: at - 1, y: at + 7 }))
   expect cells_marked(Session(7).opening(), '+') == from_the_tip
-  expect cells_marked(last_answer(["cut 2", "undo"]), '+') == from_the_tip
-  expect cells_marked(last_answer(["cut 2"]), '+')
+  expect cells_marked(play(seed: 7, ["cut 2", "undo"]).answer, '+') == from_the_tip
+  expect cells_marked(play(seed: 7, ["cut 2"]).answer, '+')
     == Set.of(List.filled_by(8, at => Cell { x: -1 - at, y: 4 + at / 2 }))
 }
 
 test "the forecast names the branches that sprout, even one that autumn then takes" {
-  (lines, told) = each(
-    ("look", "Summer's 54 sugar grows 1 shoot (+), on 2."),
-    ("cut 2", "Summer's 50 sugar grows 1 shoot (+), on 1."),
-    ("next 5,cut 3", "Summer's 61 sugar grows 2 shoots (+), on 1 and 7."),
-    ("next 12", "Summer's 76 sugar grows 2 shoots (+), on 16."),
-    ("cut 2,next 5", "Summer's 68 sugar grows 2 shoots (+), on 5 and 9."),
+  (lines, told): (List<Str>, Str) = each(
+    (["look"], "Summer's 54 sugar grows 1 shoot (+), on 2."),
+    (["cut 2"], "Summer's 50 sugar grows 1 shoot (+), on 1."),
+    (["next 5", "cut 3"], "Summer's 61 sugar grows 2 shoots (+), on 1 and 7."),
+    (["next 12"], "Summer's 76 sugar grows 2 shoots (+), on 16."),
+    (["cut 2", "next 5"], "Summer's 68 sugar grows 2 shoots (+), on 5 and 9."),
   )
-  expect last_answer(lines.split(',').list()).has("  {told}")
+  expect play(seed: 7, lines).answer.has("  {told}")
 }
 
 test "the forecast ends with next spring's catch, except in the last year" {
-  (lines, ending) = each(
-    ("look", "Next spring would catch 1 of 3 kites (6 points)."),
-    ("cut 2", "Next spring would catch 1 of 3 kites (5 points)."),
-    ("next 5,cut 3", "Next spring would catch 2 of 3 kites (7 points)."),
-    ("cut 2,next 5", "Next spring would catch 1 of 3 kites (6 points)."),
-    ("next 8", "Next spring would catch 2 of 4 kites (17 points)."),
-    ("next 8,next 51", "Autumn's breeze does no harm."),
+  (lines, ending): (List<Str>, Str) = each(
+    (["look"], "Next spring would catch 1 of 3 kites (6 points)."),
+    (["cut 2"], "Next spring would catch 1 of 3 kites (5 points)."),
+    (["next 5", "cut 3"], "Next spring would catch 2 of 3 kites (7 points)."),
+    (["cut 2", "next 5"], "Next spring would catch 1 of 3 kites (6 points)."),
+    (["next 8"], "Next spring would catch 2 of 4 kites (17 points)."),
+    (["next 8", "next 51"], "Autumn's breeze does no harm."),
   )
-  expect last_answer(lines.split(',').list()).last_items(2)[0] == "  {ending}"
+  expect play(seed: 7, lines).answer.last_items(2)[0] == "  {ending}"
 }
 
 test "buds gives each bud's height, light and fate, and follows the winter's moves" {
-  expect last_answer(["buds 2"]) == [
+  expect play(seed: 7, ["buds 2"]).answer == [
     "Bud 1 (height 5, light 88): too little sugar.",
     "Bud 2 (height 6, light 100): grows 4 steps, steep right.",
     "One bud opens for each 28 sugar: another would need 56, and there's 54.",
   ]
-  expect last_answer(["buds 1"])[2..] == [
+  expect play(seed: 7, ["buds 1"]).answer[2..] == [
     "Bud 3 (height 4, light 50): held back by 2.",
     "One bud opens for each 28 sugar: another would need 56, and there's 54.",
   ]
-  expect last_answer(["tie 3 down", "buds 1"])[2..] == [
+  expect play(seed: 7, ["tie 3 down", "buds 1"]).answer[2..] == [
     "Bud 3 (height 4, light 61): too little sugar.",
     "One bud opens for each 28 sugar: another would need 56, and there's 54.",
   ]
-  expect last_answer(["cut 2", "b 1"]) == [
+  expect play(seed: 7, ["cut 2", "b 1"]).answer == [
     "Bud 1 (height 2, light 57): too little sugar.",
     "Bud 2 (height 3, light 57, awake): grows 4 steps, slanting left.",
     "Bud 3 (height 4, light 57, awake): too little sugar.",
@@ -226,10 +223,11 @@ test "buds gives each bud's height, light and fate, and follows the winter's mov
 }
 
 test "an older tree has other reasons, and gaps where its buds are spent" {
-  trunk = last_answer(["next 12", "buds 1"])
+  trunk = play(seed: 7, ["next 12", "buds 1"]).answer
   expect trunk.size == 3 and trunk.all(line => line.ends_with("): too deeply asleep."))
-  expect last_answer(["next 12", "buds 10"]).map(line => copy line[..6]) == ["Bud 1 ", "Bud 3 "]
-  expect last_answer(["next 12", "buds 11"]) == [
+  expect play(seed: 7, ["next 12", "buds 10"]).answer.map(line => copy line[..6])
+    == ["Bud 1 ", "Bud 3 "]
+  expect play(seed: 7, ["next 12", "buds 11"]).answer == [
     "Bud 1 (height 6, light 38): too shaded.",
     "Bud 2 (height 7, light 50): held back by 11.",
     "Bud 3 (height 8, light 72): too far from the roots.",
@@ -255,21 +253,20 @@ test "help explains short forms, snip, buds, ahead, the plus, shared cells and e
 }
 
 test "the forecast says why a woken bud stays shut" {
-  expect last_answer(["cut 2"]).last_items(6)[..5] == [
+  expect play(seed: 7, ["cut 2"]).answer.last_items(6)[..5] == [
     "  Summer's 50 sugar grows 1 shoot (+), on 1.",
     "  Bud 3 on branch 1 is awake, but stays shut: too little sugar.",
     "  One bud opens for each 28 sugar: another would need 56, and there's 50.",
     "  Autumn's breeze does no harm.",
     "  Next spring would catch 1 of 3 kites (5 points).",
   ]
-  expect last_answer(["next 5", "cut 3"])
+  expect play(seed: 7, ["next 5", "cut 3"]).answer
     .has("  Bud 3 on branch 1 is awake, but stays shut: hemmed in.")
 }
 
 test "ahead shows the twig that a cut will grow catching a kite, and undo still takes the cut back" {
-  var session = Session(7)
-  first_page = session.opening().join("\n")
-  _ = session.answer("cut 2")
+  first_page = Session(7).opening().join("\n")
+  var session = play(seed: 7, ["cut 2"]).session
   shown = session.answer("ahead")
   expect shown[0] == "== Next winter, if you do nothing more " + "=".repeat(39)
   expect shown.any(line => line.ends_with(": Rosa's red swallow (5 points) snags on twig 2."))
@@ -282,17 +279,15 @@ test "ahead shows the twig that a cut will grow catching a kite, and undo still 
 }
 
 test "ahead reaches the last winter, and no farther" {
-  expect last_answer(["next 58", "ahead"]).last_items(2)
+  expect play(seed: 7, ["next 58", "ahead"]).answer.last_items(2)
     == ["  Autumn's breeze does no harm.", "It is still the winter of year 59."]
-  expect last_answer(["next 8", "next 51", "ahead"]) == ["There is no winter after this one."]
+  expect play(seed: 7, ["next 8", "next 51", "ahead"]).answer
+    == ["There is no winter after this one."]
 }
 
 test "buds and ahead work with no cuts or ties left" {
-  var session = Session(7)
-  for move in ["next 9", "tie 3 down", "tie 3 up", "cut 10", "cut 9", "cut 6"] {
-    _ = session.answer(move)
-  }
-
+  moves = ["next 9", "tie 3 down", "tie 3 up", "cut 10", "cut 9", "cut 6"]
+  var session = play(seed: 7, moves).session
   expect session.game.cuts_left == 0 and session.game.ties_left == 0
   expect session.answer("buds 1")[0].starts_with("Bud 1 (height 2, ")
   expect session.answer("ahead").last() == "It is still the winter of year 10."
@@ -324,14 +319,14 @@ test "in any winter, ahead shows what next then does, and looking changes nothin
 }
 
 test "a snip shortens a twig, uses a cut, and wakes the twig's own buds" {
-  answer = last_answer(["snip 3"])
+  answer = play(seed: 7, ["snip 3"]).answer
   expect answer.has("You snip branch 3. Buds wake on 3.")
   expect answer.has("  Summer's 53 sugar grows 1 shoot (+), on 3.")
   expect answer.has("  Bud 1 on branch 3 is awake, but stays shut: too little sugar.")
   expect answer.last() == "You have 2 cuts and 2 ties left this winter."
-  expect last_answer(["snip 3", "look"]).any(line => line.ends_with("3* on 1   0y ^6"))
+  expect play(seed: 7, ["snip 3", "look"]).answer.any(line => line.ends_with("3* on 1   0y ^6"))
 
-  buds = last_answer(["snip 3", "buds 3"])
+  buds = play(seed: 7, ["snip 3", "buds 3"]).answer
   expect buds[1].starts_with("Bud 2 (height 6, light 100, awake): grows")
   expect buds[2..] == ["One bud opens for each 28 sugar: another would need 56, and there's 53."]
 }
@@ -345,8 +340,7 @@ test "the bud at a snipped twig's end is a growing tip, and undo takes the snip 
 }
 
 test "a branch can be snipped down to one step, and snips share the winter's three cuts" {
-  var session = Session(7)
-  _ = session.answer("snip 3")
+  var session = play(seed: 7, ["snip 3"]).session
   expect session.answer("snip 3").has("You snip branch 3. Buds wake on 1.")
   expect session.answer("snip 3") == ["That branch is too short to snip. Cut it instead."]
   expect session.answer("cut 3").has("You cut branch 3. A bud wakes on 1.")
@@ -354,11 +348,11 @@ test "a branch can be snipped down to one step, and snips share the winter's thr
 }
 
 test "a snip ducks a heavy kite, and can wake a bud that the sap doesn't reach" {
-  whole = last_answer(["next"]).join("\n")
+  whole = play(seed: 7, ["next"]).answer.join("\n")
   expect whole.contains("Rosa's striped box (6 points) snags on twig 4.")
   expect whole.contains("Autumn's gale SNAPS branch 4,")
 
-  snipped = last_answer(["next", "snip 4"]).join("\n")
+  snipped = play(seed: 7, ["next", "snip 4"]).answer.join("\n")
   expect snipped.contains("Rosa's striped box (6 points) gets away.")
   expect snipped.contains("Rosa's red swallow (5 points) snags on twig 4.")
   expect snipped.contains("Bud 3 on branch 4 is awake, but stays shut: too far from the roots.")
@@ -366,17 +360,18 @@ test "a snip ducks a heavy kite, and can wake a bud that the sap doesn't reach" 
 }
 
 test "a snip leaves a kite and a side shoot that are nearer the foot" {
-  expect last_answer(["next 3", "snip 5"]).has("You snip branch 5. Buds wake on 5.")
-  whole = section(last_answer(["next 3"]), "Branches", "Collection:").join("\n")
-  snipped = section(last_answer(["next 3", "snip 5", "look"]), "Branches", "Collection:").join("\n")
+  expect play(seed: 7, ["next 3", "snip 5"]).answer.has("You snip branch 5. Buds wake on 5.")
+  whole = section(play(seed: 7, ["next 3"]).answer, "Branches", "Collection:").join("\n")
+  snipped = section(play(seed: 7, ["next 3", "snip 5", "look"]).answer, "Branches", "Collection:")
+    .join("\n")
   expect snipped != whole
   expect snipped == whole.replace("5  on 3   1y ^10 []", "5  on 3   1y ^9  []")
 }
 
 test "a kite that's snipped down keeps its points and its place in the collection" {
-  expect last_answer(["next 12", "snip 7"])
+  expect play(seed: 7, ["next 12", "snip 7"]).answer
     .has("You snip branch 7, with Greta's blue dragon. Buds wake on 7 and 5.")
-  page = last_answer(["next 12", "snip 7", "look"])
+  page = play(seed: 7, ["next 12", "snip 7", "look"]).answer
   expect page[1].starts_with("== Winter of year 13 of 60 == 102 points ")
   expect section(page, "Collection:", "The festival") == [
     "Collection: 5 diamond, 4 swallow, 5 box and 1 dragon. Still hanging: 7, worth",
@@ -385,8 +380,7 @@ test "a kite that's snipped down keeps its points and its place in the collectio
 }
 
 test "a kite hangs on until a snip reaches its step" {
-  var session = Session(7)
-  _ = session.answer("next 12")
+  var session = play(seed: 7, ["next 12"]).session
   expect session.answer("snip 11").has("You snip branch 11. Buds wake on 11.")
   expect session.game.tree.branches[11].snag?.kite.kind == :swallow
   expect session.answer("snip 11")
@@ -394,8 +388,7 @@ test "a kite hangs on until a snip reaches its step" {
 }
 
 test "n with anything after it passes no years, and leaves the winter's moves to undo" {
-  var session = Session(7)
-  for line in ["next 30", "snip 14"] { _ = session.answer(line) }
+  var session = play(seed: 7, ["next 30", "snip 14"]).session
   for line in ["n 14", "N 1", "n x"] {
     expect session.answer(line) == ["Type next in full to give a number of years, as in: next 5"]
   }
@@ -404,14 +397,13 @@ test "n with anything after it passes no years, and leaves the winter's moves to
   expect page[1].starts_with("== Winter of year 31 of 60 == 329 points ")
   expect page.last() == "You have 2 cuts and 2 ties left this winter."
   expect session.answer("undo").has("You think better of it.")
-  expect session.answer("look") == last_answer(["next 30", "look"])
+  expect session.answer("look") == play(seed: 7, ["next 30", "look"]).answer
   expect session.answer("next 14").join("\n").contains("== Winter of year 45 of 60 == 441 points ")
   expect session.answer("n").join("\n").contains("== Winter of year 46 of 60 ")
 }
 
 test "a refused snip names the branch to cut, and is made once that's cut" {
-  var session = Session(7)
-  _ = session.answer("next 12")
+  var session = play(seed: 7, ["next 12"]).session
   expect session.answer("snip 5") == ["Branch 7 grows from its last step. Cut that one first."]
   expect session.answer("snip 6") == ["Branch 4 grows from its last step. Cut that one first."]
   expect session.answer("snip 12") == ["Branch 13 grows from its last step. Cut that one first."]
@@ -442,8 +434,7 @@ test "in any winter, a snip that a branch is in the way of names it, and needs n
 }
 
 test "a bud with too little sugar comes with what another would need" {
-  var session = Session(25)
-  for line in ["snip 2", "next"] { _ = session.answer(line) }
+  var session = play(seed: 25, ["snip 2", "next"]).session
   on_sugar = "One bud opens for each 28 sugar: another would need 56, and there's 55."
   expect session.answer("snip 4").last_items(5)[..3] == [
     "  Bud 2 on branch 4 is awake, but stays shut: too little sugar.",
@@ -463,14 +454,13 @@ test "a bud with too little sugar comes with what another would need" {
 test "the forecast's line on sugar comes once, and only if a bud that it shows has too little" {
   expect not Session(7).opening().any(line => line.contains("One bud opens"))
 
-  shut = section(last_answer(["snip 3", "snip 2"]), "  Summer's", "  Autumn's")[1..]
+  shut = section(play(seed: 7, ["snip 3", "snip 2"]).answer, "  Summer's", "  Autumn's")[1..]
   expect shut[..3].all(line => line.ends_with(" is awake, but stays shut: too little sugar."))
   expect shut[3..] == ["  One bud opens for each 28 sugar: another would need 56, and there's 51."]
 }
 
 test "the sugar that another bud would need counts the shoots on other branches" {
-  var session = Session(17)
-  _ = session.answer("next 2")
+  var session = play(seed: 17, ["next 2"]).session
   short = session.answer("buds 3")
   expect short.count(line => line.ends_with("): too little sugar.")) == 2
   expect short.last() == "One bud opens for each 28 sugar: another would need 84, and there's 66."
@@ -556,18 +546,22 @@ test "in any winter, help covers the move that a shut bud allows, and what's in 
 }
 
 test "an upright twig, a bare end and the ground each keep a bud shut in a real game" {
-  (seed, lines, reason, words) = each(
-    (7, "tie 3 up", "held back", "left or right"),
-    (7, "next 30", "too deeply asleep", "snipping it off"),
-    (69, "s 2,n,s 4,t 4 left,s 3,n,s 5,t 6 down,n,t 5 up,t 5 right", "hemmed in", "the ground"),
+  (seed, lines, reason, words): (Int, List<Str>, Str, Str) = each(
+    (7, ["tie 3 up"], "held back", "left or right"),
+    (7, ["next 30"], "too deeply asleep", "snipping it off"),
+    (
+      69,
+      ["s 2", "n", "s 4", "t 4 left", "s 3", "n", "s 5", "t 6 down", "n", "t 5 up", "t 5 right"],
+      "hemmed in",
+      "the ground",
+    ),
   )
-  var session = Session(seed)
-  for line in lines.split(',') { _ = session.answer(line) }
+  session = play(seed, lines).session
   expect advice_needed(session.game).has((reason, words)) and advice_on(reason).contains(words)
 }
 
 test "of two twigs of one age that share a cell, the lower number catches first" {
-  page = last_answer(["tie 2 up", "tie 3 up"], seed: 1059)
+  page = play(seed: 1059, ["tie 2 up", "tie 3 up"]).answer
   expect page.filter(line => line.contains("snags")).map(line => copy line[5..]) == [
     "Otto's yellow diamond (2 points) snags on twig 2.",
     "Bram's violet fish (4 points) snags on twig 3.",
@@ -575,6 +569,6 @@ test "of two twigs of one age that share a cell, the lower number catches first"
 }
 
 test "of two twigs that share a cell, the older catches, though its number is higher" {
-  expect last_answer(["cut 2", "tie 3 up", "next", "tie 2 left"], seed: 1379)
+  expect play(seed: 1379, ["cut 2", "tie 3 up", "next", "tie 2 left"]).answer
     .has("  c: Kofi's violet diamond (2 points) snags on twig 3.")
 }
