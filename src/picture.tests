@@ -1,6 +1,6 @@
 import ./game { Game }
 import ./kites { Flight, Kind }
-import ./samples { at, level_flight, winters, young_tree }
+import ./samples { at, level_flight, trunk_column, winters, young_tree }
 import ./tree { Shoot }
 
 test "the sapling is two twigs on a trunk, on a bare hill" {
@@ -78,7 +78,7 @@ fn labels(tree: Tree) -> List<(Int, List<Cell>)> {
       if not row[column].is_digit() or row[column - 1].is_digit() { continue }
       digits = row[column..row.skip(column, ascii_set("0123456789"))]
       cells = List.filled_by(digits.size, digit => Cell {
-        x: column + digit - 39,
+        x: column + digit - trunk_column,
         y: rows.size - 1 - down,
       })
 
@@ -158,7 +158,7 @@ test "each kind of kite is drawn whole where it hangs, in any column" {
       var tree = copy bare
       _ = tree.cut(other)
       _ = tree.fly(Flight { ..level_flight(kind, cell.y), path: [cell] })
-      expect silhouette(tree, [])[1].find_bytes(kind.glyph) == cell.x + 39
+      expect silhouette(tree, [])[1].find_bytes(kind.glyph) == cell.x + trunk_column
     }
   }
 }
@@ -175,8 +175,9 @@ test "every kite in the forecast has its letter in the picture, and only on its 
     rows = silhouette(game.tree, coming.passes, coming.growth.shoots)
     for order, pass in coming.passes {
       name = "abcd"[order]
-      on_path =
-        pass.flight.path.count(cell => rows.get(rows.size - 1 - cell.y)?.get(cell.x + 39) == name)
+      on_path = pass.flight.path.count(
+        cell => rows.get(rows.size - 1 - cell.y)?.get(cell.x + trunk_column) == name
+      )
       expect on_path > 0
       expect on_path == rows.sum(row => row.bytes.count(mark => mark == name))
     }

@@ -1,5 +1,5 @@
 import ./grid { Cell }
-import ./samples { at, cells_marked, level_flight, winters, young_tree }
+import ./samples { at, cells_marked, level_flight, unwrapped, winters, young_tree }
 import ./tree { Bud, Shoot }
 
 test "the list gives each branch's number, parent, age, height and kite, down the columns" {
@@ -47,9 +47,6 @@ test "every page of a game fits an 80-column terminal" {
 
   expect (ending(game) + collection(game)).all(line => line.size < 80)
 }
-
-// Returns the lines as one text, with a single space between words.
-fn unwrapped(lines: [Text]) -> Text { lines.join(" ").words().map(word => copy word).join(" ") }
 
 // Returns the number that follows each occurrence of some words.
 fn numbers_after(text: Str, words: Str) -> List<Int> {

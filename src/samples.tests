@@ -1,4 +1,4 @@
-// Trees, kites and games for the other modules' tests.
+// Trees, kites and games for the other modules' tests, and ways to read what's printed.
 import random
 import ./game { Game }
 import ./grid { Cell, Pull }
@@ -39,19 +39,6 @@ pub fn level_flight(kind: Kind, height: Int) -> Flight {
   Flight { kite: Kite { kind, color: :red, owner: "Ada" }, path }
 }
 
-// Returns the cells that have a mark, in the picture on a page.
-pub fn cells_marked(page: [Text], mark: u8) -> Set<Cell> {
-  grass = page.find_where(line => line.contains(`_/|\_.,`)) else panic("the page has no picture")
-  var cells = Set<Cell>()
-  for row, line in page[..grass] {
-    for column, byte in line.bytes {
-      if byte == mark { cells.add(Cell { x: column - 39, y: grass - row }) }
-    }
-  }
-
-  cells
-}
-
 // Plays a whole game with random cuts, ties and perhaps snips, and returns it as each winter ends.
 pub fn winters(seed: Int, with_snips: Bool = false) -> List<Game> {
   var game = Game(seed), rng = random.new(seed), ended = List<Game>()
@@ -72,3 +59,29 @@ pub fn winters(seed: Int, with_snips: Bool = false) -> List<Game> {
 
   ended
 }
+
+// The printed column of x = 0: after 3 columns of heights, and the 36 to the left of the trunk.
+pub const trunk_column = 39
+
+// Returns the cells that have a mark, in the picture on a page.
+pub fn cells_marked(page: [Text], mark: u8) -> Set<Cell> {
+  grass = page.find_where(line => line.contains(`_/|\_.,`)) else panic("the page has no picture")
+  var cells = Set<Cell>()
+  for row, line in page[..grass] {
+    for column, byte in line.bytes {
+      if byte == mark { cells.add(Cell { x: column - trunk_column, y: grass - row }) }
+    }
+  }
+
+  cells
+}
+
+// Returns the lines from the first that starts with `from`, up to the first that starts with `to`.
+pub fn section(page: [Text], from: Str, to: Str) -> List<Text> {
+  start = page.find_where(line => line.starts_with(from)) else panic("no line starts with {from}")
+  end = page.find_where(line => line.starts_with(to)) else panic("no line starts with {to}")
+  copy page[start..end]
+}
+
+// Returns the lines as one text, with a single space between words.
+pub fn unwrapped(lines: [Text]) -> Text { lines.join(" ").words().map(word => copy word).join(" ") }

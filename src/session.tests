@@ -1,5 +1,5 @@
 import ./grid { Cell, Heading }
-import ./samples { cells_marked, winters }
+import ./samples { cells_marked, section, unwrapped, winters }
 import ./tree { Joint, Tree }
 
 // A session, and its answer to the last line that was typed.
@@ -73,19 +73,6 @@ fn Move.line(self) -> Text {
   }
 }
 
-// Returns the cells that the picture shows as free twigs.
-fn stars(game: Game) -> Set<Cell> {
-  var cells = Set<Cell>()
-  rows = picture.silhouette(game.tree, [])
-  for at, row in rows {
-    for column, mark in row.bytes {
-      if mark == '*' { cells.add(Cell { x: column - 39, y: rows.size - 1 - at }) }
-    }
-  }
-
-  cells
-}
-
 test "after any moves, the tree is in the sky, and kites snag where the picture shows twigs" (
   seed: Int,
   moves: List<Move>,
@@ -97,7 +84,7 @@ test "after any moves, the tree is in the sky, and kites snag where the picture 
     tree = session.game.tree
     expect tree.branches.all((number, _) => tree.cells_of(number).all(cell => cell.is_in_sky()))
 
-    twigs = stars(session.game)
+    twigs = cells_marked(picture.silhouette(tree, []), '*')
     for order, pass in session.game.forecast().passes {
       meets_twig = pass.flight.path.any(cell => twigs.has(cell))
       if pass.twig is not none { expect meets_twig }
@@ -293,13 +280,6 @@ test "buds and ahead work with no cuts or ties left" {
   expect session.answer("ahead").last() == "It is still the winter of year 10."
 }
 
-// Returns the lines from the first that starts with `from`, up to the first that starts with `to`.
-fn section(page: [Text], from: Str, to: Str) -> List<Text> {
-  start = page.find_where(line => line.starts_with(from)) else panic("no line starts with {from}")
-  end = page.find_where(line => line.starts_with(to)) else panic("no line starts with {to}")
-  copy page[start..end]
-}
-
 test "in any winter, ahead shows what next then does, and looking changes nothing" {
   for game in winters(each(0..4), with_snips: each(false, true))[..59] {
     var session = Session { game }
@@ -471,7 +451,7 @@ test "the sugar that another bud would need counts the shoots on other branches"
 fn advice_on(reason: Str) -> Text {
   rest = section(help(), "    {reason}", "Autumn:")
   more_lines = rest[1..].find_where(line => not line.starts_with("     ")) else (rest.size - 1)
-  rest[..1 + more_lines].join(" ").words().list().join(" ")
+  unwrapped(rest[..1 + more_lines])
 }
 
 test "help has advice for an upright twig, a bare end, and all that can hem a bud in" {
