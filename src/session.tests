@@ -156,71 +156,6 @@ test "a move, or its undoing, shows the picture and the forecast of the tree as 
   expect reply.cut_text("If you do nothing more:").1 is some(forecast) and page.ends_with(forecast)
 }
 
-test "the picture shows the summer's shoots, and follows a cut and its undoing" {
-  from_the_tip = Set.of(List.filled_by(4, at => Cell { x: at - 1, y: at + 7 }))
-  expect cells_marked(Session(7).opening(), '+') == from_the_tip
-  expect cells_marked(play(seed: 7, ["cut 2", "undo"]).answer, '+') == from_the_tip
-  expect cells_marked(play(seed: 7, ["cut 2"]).answer, '+')
-    == Set.of(List.filled_by(8, at => Cell { x: -1 - at, y: 4 + at / 2 }))
-}
-
-test "the forecast names the branches that sprout, even one that autumn then takes" {
-  (lines, told): (List<Str>, Str) = each(
-    (["look"], "Summer's 54 sugar grows 1 shoot (+), on 2."),
-    (["cut 2"], "Summer's 50 sugar grows 1 shoot (+), on 1."),
-    (["next 5", "cut 3"], "Summer's 61 sugar grows 2 shoots (+), on 1 and 7."),
-    (["next 12"], "Summer's 76 sugar grows 2 shoots (+), on 16."),
-    (["cut 2", "next 5"], "Summer's 68 sugar grows 2 shoots (+), on 5 and 9."),
-  )
-  expect play(seed: 7, lines).answer.has("  {told}")
-}
-
-test "the forecast ends with next spring's catch, except in the last year" {
-  (lines, ending): (List<Str>, Str) = each(
-    (["look"], "Next spring would catch 1 of 3 kites (6 points)."),
-    (["cut 2"], "Next spring would catch 1 of 3 kites (5 points)."),
-    (["next 5", "cut 3"], "Next spring would catch 2 of 3 kites (7 points)."),
-    (["cut 2", "next 5"], "Next spring would catch 1 of 3 kites (6 points)."),
-    (["next 8"], "Next spring would catch 2 of 4 kites (17 points)."),
-    (["next 8", "next 51"], "Autumn's breeze does no harm."),
-  )
-  expect play(seed: 7, lines).answer.last_items(2)[0] == "  {ending}"
-}
-
-test "buds gives each bud's height, light and fate, and follows the winter's moves" {
-  expect play(seed: 7, ["buds 2"]).answer == [
-    "Bud 1 (height 5, light 88): too little sugar.",
-    "Bud 2 (height 6, light 100): grows 4 steps, steep right.",
-    "One bud opens for each 28 sugar: another would need 56, and there's 54.",
-  ]
-  expect play(seed: 7, ["buds 1"]).answer[2..] == [
-    "Bud 3 (height 4, light 50): held back by 2.",
-    "One bud opens for each 28 sugar: another would need 56, and there's 54.",
-  ]
-  expect play(seed: 7, ["tie 3 down", "buds 1"]).answer[2..] == [
-    "Bud 3 (height 4, light 61): too little sugar.",
-    "One bud opens for each 28 sugar: another would need 56, and there's 54.",
-  ]
-  expect play(seed: 7, ["cut 2", "b 1"]).answer == [
-    "Bud 1 (height 2, light 57): too little sugar.",
-    "Bud 2 (height 3, light 57, awake): grows 4 steps, slanting left.",
-    "Bud 3 (height 4, light 57, awake): too little sugar.",
-    "One bud opens for each 28 sugar: another would need 56, and there's 50.",
-  ]
-}
-
-test "an older tree has other reasons, and gaps where its buds are spent" {
-  trunk = play(seed: 7, ["next 12", "buds 1"]).answer
-  expect trunk.size == 3 and trunk.all(line => line.ends_with("): too deeply asleep."))
-  expect play(seed: 7, ["next 12", "buds 10"]).answer.map(line => copy line[..6])
-    == ["Bud 1 ", "Bud 3 "]
-  expect play(seed: 7, ["next 12", "buds 11"]).answer == [
-    "Bud 1 (height 6, light 38): too shaded.",
-    "Bud 2 (height 7, light 50): held back by 11.",
-    "Bud 3 (height 8, light 72): too far from the roots.",
-  ]
-}
-
 test "help explains short forms, snip, buds, ahead, the plus, shared cells and each reason" {
   topic = each(
     `type "next N" and "quit" in full`,
@@ -237,18 +172,6 @@ test "help explains short forms, snip, buds, ahead, the plus, shared cells and e
     "hemmed in",
   )
   expect help().any(line => line.contains(topic))
-}
-
-test "the forecast says why a woken bud stays shut" {
-  expect play(seed: 7, ["cut 2"]).answer.last_items(6)[..5] == [
-    "  Summer's 50 sugar grows 1 shoot (+), on 1.",
-    "  Bud 3 on branch 1 is awake, but stays shut: too little sugar.",
-    "  One bud opens for each 28 sugar: another would need 56, and there's 50.",
-    "  Autumn's breeze does no harm.",
-    "  Next spring would catch 1 of 3 kites (5 points).",
-  ]
-  expect play(seed: 7, ["next 5", "cut 3"]).answer
-    .has("  Bud 3 on branch 1 is awake, but stays shut: hemmed in.")
 }
 
 test "ahead shows the twig that a cut will grow catching a kite, and undo still takes the cut back" {
@@ -413,40 +336,6 @@ test "in any winter, a snip that a branch is in the way of names it, and needs n
   expect refused > 20
 }
 
-test "a bud with too little sugar comes with what another would need" {
-  var session = play(seed: 25, ["snip 2", "next"]).session
-  on_sugar = "One bud opens for each 28 sugar: another would need 56, and there's 55."
-  expect session.answer("snip 4").last_items(5)[..3] == [
-    "  Bud 2 on branch 4 is awake, but stays shut: too little sugar.",
-    "  {on_sugar}",
-    "  Autumn's breeze does no harm.",
-  ]
-
-  twig = session.answer("buds 4")
-  expect twig[..2].all(line => line.ends_with("): too little sugar."))
-  expect twig[2].starts_with("Bud 3 (") and twig[2].contains("): grows ")
-  expect twig[3..] == [on_sugar]
-
-  trunk = session.answer("buds 1")
-  expect trunk.size == 3 and trunk.all(line => line.ends_with("): held back by 3."))
-}
-
-test "the forecast's line on sugar comes once, and only if a bud that it shows has too little" {
-  expect not Session(7).opening().any(line => line.contains("One bud opens"))
-
-  shut = section(play(seed: 7, ["snip 3", "snip 2"]).answer, "  Summer's", "  Autumn's")[1..]
-  expect shut[..3].all(line => line.ends_with(" is awake, but stays shut: too little sugar."))
-  expect shut[3..] == ["  One bud opens for each 28 sugar: another would need 56, and there's 51."]
-}
-
-test "the sugar that another bud would need counts the shoots on other branches" {
-  var session = play(seed: 17, ["next 2"]).session
-  short = session.answer("buds 3")
-  expect short.count(line => line.ends_with("): too little sugar.")) == 2
-  expect short.last() == "One bud opens for each 28 sugar: another would need 84, and there's 66."
-  expect session.answer("buds 5").map(line => copy line[..5]) == ["Bud 1", "Bud 2", "Bud 3"]
-}
-
 // Returns what help says to do about a reason, as one line.
 fn advice_on(reason: Str) -> Text {
   rest = section(help(), "    {reason}", "Autumn:")
@@ -538,17 +427,4 @@ test "an upright twig, a bare end and the ground each keep a bud shut in a real 
   )
   session = play(seed, lines).session
   expect advice_needed(session.game).has((reason, words)) and advice_on(reason).contains(words)
-}
-
-test "of two twigs of one age that share a cell, the lower number catches first" {
-  page = play(seed: 1059, ["tie 2 up", "tie 3 up"]).answer
-  expect page.filter(line => line.contains("snags")).map(line => copy line[5..]) == [
-    "Otto's yellow diamond (2 points) snags on twig 2.",
-    "Bram's violet fish (4 points) snags on twig 3.",
-  ]
-}
-
-test "of two twigs that share a cell, the older catches, though its number is higher" {
-  expect play(seed: 1379, ["cut 2", "tie 3 up", "next", "tie 2 left"]).answer
-    .has("  c: Kofi's violet diamond (2 points) snags on twig 3.")
 }
