@@ -1,3 +1,4 @@
+// Playing a line at a time. What the answers say is mostly tested in report/, by way of `play`.
 import ./samples { cells_marked, section, unwrapped, winters }
 
 // A session, and its answer to the last line that was typed.
@@ -12,6 +13,19 @@ pub fn play(seed: Int, lines: [Str]) -> Played {
   Played { session, answer }
 }
 
+// ---- Moves and undo ----
+
+test "a move, or its undoing, shows the picture and the forecast of the tree as it now is" {
+  var session = play(seed: 1, ["next 5", "tie 3 down"]).session
+  stale = report.winter(session.game).join("\n")
+  reply = session.answer(each("cut 3", "snip 7", "tie 3 up", "undo")).join("\n")
+  page = report.winter(session.game).join("\n")
+
+  drawing = reply.cut_text("\nYou ").0
+  expect page.contains(drawing) and not stale.contains(drawing)
+  expect reply.cut_text("If you do nothing more:").1 is some(forecast) and page.ends_with(forecast)
+}
+
 test "undo takes back one move at a time, and gives it back to spend" {
   expect play(seed: 1, ["tie 3 down", "cut 2", "undo"]).game()
     == play(seed: 1, ["tie 3 down"]).game()
@@ -22,6 +36,8 @@ test "undo doesn't reach back past a year" {
   var session = play(seed: 1, ["cut 2", "next"]).session
   expect session.answer("undo") == ["There's nothing to undo this winter."]
 }
+
+// ---- Refusals ----
 
 test "a line that's refused says why, and changes nothing" {
   (line, reason) = each(
@@ -44,94 +60,6 @@ test "a line that's refused says why, and changes nothing" {
   expect session == play(seed: 1, ["tie 3 down", "tie 3 up"]).session
 }
 
-test "looking changes nothing, and fits the terminal" {
-  var session = play(seed: 1, ["next 12"]).session
-  shown = session.answer(each("buds 1", "ahead", "look", "map", "kites", "help"))
-  expect not shown.is_empty() and shown.all(line => line.size < 80)
-  expect session == play(seed: 1, ["next 12"]).session
-}
-
-test "skipping years is the same as passing them one by one, and stops at sixty" {
-  expect play(seed: 1, ["next 3"]).session == play(seed: 1, ["next", "next", "next"]).session
-  expect not play(seed: 1, ["next 59"]).session.is_finished()
-  expect play(seed: 1, ["next 59", "next 60"]).session == play(seed: 1, ["next 60"]).session
-  expect play(seed: 1, ["next 60"]).session.is_finished()
-}
-
-type Small = Int where 0 <= it <= 12
-type Move = cut(Small) | snip(Small) | tie(Small, Pull) | undo | wait(Small) | map | noise(Text)
-
-fn Move.line(self) -> Text {
-  match self {
-    :cut(number) => "cut {number}"
-    :snip(number) => "snip {number}"
-    :tie(number, pull) => "tie {number} {pull.name}"
-    :undo => "undo"
-    :wait(years) => "next {years}"
-    :map => "map"
-    :noise(text) => text
-  }
-}
-
-test "after any moves, the tree is in the sky, and kites snag where the picture shows twigs" (
-  seed: Int,
-  moves: List<Move>,
-) {
-  var session = Session(seed)
-  for move in moves {
-    _ = session.answer(move.line())
-    if session.is_finished() { return }
-    tree = session.game.tree
-    expect tree.branches.all((number, _) => tree.cells_of(number).all(cell => cell.is_in_sky()))
-
-    twigs = cells_marked(picture.silhouette(tree, []), '*')
-    for order, pass in session.game.forecast().passes {
-      meets_twig = pass.flight.path.any(cell => twigs.has(cell))
-      if pass.twig is not none { expect meets_twig }
-      if order == 0 and meets_twig { expect pass.twig is not none }
-    }
-  }
-}
-
-test "the year goes as the forecast said, and `next` plays just that year" {
-  var session = play(seed: 1, ["tie 3 down", "next {each(1..30)}", each("", "cut 2")]).session
-  var game = copy session.game
-  promised = game.forecast()
-  expect game.pass_year() == promised
-
-  _ = session.answer("next")
-  expect session.game == game
-}
-
-test "after any moves, undo walks back through the winter, and the allowance shown is what's left" (
-  seed: Int,
-  moves: List<Move>,
-) {
-  var session = Session(seed), made = List<(Game, Str)>()
-  for move in moves {
-    if move is :noise(_) { continue }
-    before = copy session.game
-    reply = session.answer(move.line())
-    if session.is_finished() { return }
-    if reply.any(line => line.starts_with("You cut") or line.starts_with("You snip")) {
-      made.push((before, "cut"))
-    } else if reply.any(line => line.starts_with("You tie")) {
-      made.push((before, "tie"))
-    } else if move is :undo and made.pop() is some((earlier, _)) {
-      expect session.game == earlier
-    } else if move is :wait(years) and years > 0 {
-      made.clear()
-    } else {
-      expect session.game == before
-      continue
-    }
-
-    cuts = (3 - made.count(((_, kind)) => kind == "cut")).with_noun("cut", "cuts")
-    ties = (2 - made.count(((_, kind)) => kind == "tie")).with_noun("tie", "ties")
-    expect reply.last() == "You have {cuts} and {ties} left this winter."
-  }
-}
-
 test "each other refusal has its own words" {
   (moves, line, reason): (List<Str>, Str, Str) = each(
     (["next 10"], "tie 2 down", "That wood is too old to bend."),
@@ -143,64 +71,6 @@ test "each other refusal has its own words" {
   )
   var session = play(seed: 7, moves).session
   expect session.answer(line) == [reason]
-}
-
-test "a move, or its undoing, shows the picture and the forecast of the tree as it now is" {
-  var session = play(seed: 1, ["next 5", "tie 3 down"]).session
-  stale = report.winter(session.game).join("\n")
-  reply = session.answer(each("cut 3", "snip 7", "tie 3 up", "undo")).join("\n")
-  page = report.winter(session.game).join("\n")
-
-  drawing = reply.cut_text("\nYou ").0
-  expect page.contains(drawing) and not stale.contains(drawing)
-  expect reply.cut_text("If you do nothing more:").1 is some(forecast) and page.ends_with(forecast)
-}
-
-test "ahead shows the twig that a cut will grow catching a kite, and undo still takes the cut back" {
-  first_page = Session(7).opening().join("\n")
-  var session = play(seed: 7, ["cut 2"]).session
-  shown = session.answer("ahead")
-  expect shown[0] == "== Next winter, if you do nothing more " + "=".repeat(39)
-  expect shown.any(line => line.ends_with(": Rosa's red swallow (5 points) snags on twig 2."))
-  expect shown.last() == "It is still the winter of year 1."
-
-  (drawing, some(forecast)) =
-    session.answer("undo").join("\n").cut_text("You think better of it.\n") else panic("no undo")
-  expect first_page.contains("=\n{drawing}Branches") and first_page.ends_with(forecast)
-  expect forecast.ends_with("You have 3 cuts and 2 ties left this winter.")
-}
-
-test "ahead reaches the last winter, and no farther" {
-  expect play(seed: 7, ["next 58", "ahead"]).answer.last_items(2)
-    == ["  Autumn's breeze does no harm.", "It is still the winter of year 59."]
-  expect play(seed: 7, ["next 8", "next 51", "ahead"]).answer
-    == ["There is no winter after this one."]
-}
-
-test "buds and ahead work with no cuts or ties left" {
-  moves = ["next 9", "tie 3 down", "tie 3 up", "cut 10", "cut 9", "cut 6"]
-  var session = play(seed: 7, moves).session
-  expect session.game.cuts_left == 0 and session.game.ties_left == 0
-  expect session.answer("buds 1")[0].starts_with("Bud 1 (height 2, ")
-  expect session.answer("ahead").last() == "It is still the winter of year 10."
-}
-
-test "in any winter, ahead shows what next then does, and looking changes nothing" {
-  for game in winters(each(0..4), with_snips: each(false, true))[..59] {
-    var session = Session { game }
-    _ = session.answer("cut {game.tree.branches.keys().last() else 1}")
-    before = copy session
-    shown = session.answer("ahead")
-    for number in game.tree.branches.keys().last_items(3) { _ = session.answer("buds {number}") }
-    expect session == before
-    expect shown.all(line => line.size < 80)
-
-    page = session.answer("next")
-    expect shown[1..]
-      == section(page, "== Winter", "Collection:")[1..]
-        + section(page, "If you do nothing more:", "You have")
-        + ["It is still the winter of year {game.year}."]
-  }
 }
 
 test "n with anything after it passes no years, and leaves the winter's moves to undo" {
@@ -247,4 +117,145 @@ test "in any winter, a snip that a branch is in the way of names it, and needs n
   }
 
   expect refused > 20
+}
+
+// ---- Passing years ----
+
+test "skipping years is the same as passing them one by one, and stops at sixty" {
+  expect play(seed: 1, ["next 3"]).session == play(seed: 1, ["next", "next", "next"]).session
+  expect not play(seed: 1, ["next 59"]).session.is_finished()
+  expect play(seed: 1, ["next 59", "next 60"]).session == play(seed: 1, ["next 60"]).session
+  expect play(seed: 1, ["next 60"]).session.is_finished()
+}
+
+test "the year goes as the forecast said, and `next` plays just that year" {
+  var session = play(seed: 1, ["tie 3 down", "next {each(1..30)}", each("", "cut 2")]).session
+  var game = copy session.game
+  promised = game.forecast()
+  expect game.pass_year() == promised
+
+  _ = session.answer("next")
+  expect session.game == game
+}
+
+// ---- Looking ----
+
+test "looking changes nothing, and fits the terminal" {
+  var session = play(seed: 1, ["next 12"]).session
+  shown = session.answer(each("buds 1", "ahead", "look", "map", "kites", "help"))
+  expect not shown.is_empty() and shown.all(line => line.size < 80)
+  expect session == play(seed: 1, ["next 12"]).session
+}
+
+test "buds and ahead work with no cuts or ties left" {
+  moves = ["next 9", "tie 3 down", "tie 3 up", "cut 10", "cut 9", "cut 6"]
+  var session = play(seed: 7, moves).session
+  expect session.game.cuts_left == 0 and session.game.ties_left == 0
+  expect session.answer("buds 1")[0].starts_with("Bud 1 (height 2, ")
+  expect session.answer("ahead").last() == "It is still the winter of year 10."
+}
+
+test "ahead shows the twig that a cut will grow catching a kite, and undo still takes the cut back" {
+  first_page = Session(7).opening().join("\n")
+  var session = play(seed: 7, ["cut 2"]).session
+  shown = session.answer("ahead")
+  expect shown[0] == "== Next winter, if you do nothing more " + "=".repeat(39)
+  expect shown.any(line => line.ends_with(": Rosa's red swallow (5 points) snags on twig 2."))
+  expect shown.last() == "It is still the winter of year 1."
+
+  (drawing, some(forecast)) =
+    session.answer("undo").join("\n").cut_text("You think better of it.\n") else panic("no undo")
+  expect first_page.contains("=\n{drawing}Branches") and first_page.ends_with(forecast)
+  expect forecast.ends_with("You have 3 cuts and 2 ties left this winter.")
+}
+
+test "ahead reaches the last winter, and no farther" {
+  expect play(seed: 7, ["next 58", "ahead"]).answer.last_items(2)
+    == ["  Autumn's breeze does no harm.", "It is still the winter of year 59."]
+  expect play(seed: 7, ["next 8", "next 51", "ahead"]).answer
+    == ["There is no winter after this one."]
+}
+
+test "in any winter, ahead shows what next then does, and looking changes nothing" {
+  for game in winters(each(0..4), with_snips: each(false, true))[..59] {
+    var session = Session { game }
+    _ = session.answer("cut {game.tree.branches.keys().last() else 1}")
+    before = copy session
+    shown = session.answer("ahead")
+    for number in game.tree.branches.keys().last_items(3) { _ = session.answer("buds {number}") }
+    expect session == before
+    expect shown.all(line => line.size < 80)
+
+    page = session.answer("next")
+    expect shown[1..]
+      == section(page, "== Winter", "Collection:")[1..]
+        + section(page, "If you do nothing more:", "You have")
+        + ["It is still the winter of year {game.year}."]
+  }
+}
+
+// ---- Generated play ----
+
+type Small = Int where 0 <= it <= 12
+type Move = cut(Small) | snip(Small) | tie(Small, Pull) | undo | wait(Small) | map | noise(Text)
+
+fn Move.line(self) -> Text {
+  match self {
+    :cut(number) => "cut {number}"
+    :snip(number) => "snip {number}"
+    :tie(number, pull) => "tie {number} {pull.name}"
+    :undo => "undo"
+    :wait(years) => "next {years}"
+    :map => "map"
+    :noise(text) => text
+  }
+}
+
+test "after any moves, undo walks back through the winter, and the allowance shown is what's left" (
+  seed: Int,
+  moves: List<Move>,
+) {
+  var session = Session(seed), made = List<(Game, Str)>()
+  for move in moves {
+    if move is :noise(_) { continue }
+    before = copy session.game
+    reply = session.answer(move.line())
+    if session.is_finished() { return }
+    if reply.any(line => line.starts_with("You cut") or line.starts_with("You snip")) {
+      made.push((before, "cut"))
+    } else if reply.any(line => line.starts_with("You tie")) {
+      made.push((before, "tie"))
+    } else if move is :undo and made.pop() is some((earlier, _)) {
+      expect session.game == earlier
+    } else if move is :wait(years) and years > 0 {
+      made.clear()
+    } else {
+      expect session.game == before
+      continue
+    }
+
+    cuts = (3 - made.count(((_, kind)) => kind == "cut")).with_noun("cut", "cuts")
+    ties = (2 - made.count(((_, kind)) => kind == "tie")).with_noun("tie", "ties")
+    expect reply.last() == "You have {cuts} and {ties} left this winter."
+  }
+}
+
+test "after any moves, the tree is in the sky, and kites snag where the picture shows twigs" (
+  seed: Int,
+  moves: List<Move>,
+) {
+  var session = Session(seed)
+  for move in moves {
+    _ = session.answer(move.line())
+    if session.is_finished() { return }
+    tree = session.game.tree
+    expect tree.branches.all((number, _) => tree.cells_of(number).all(cell => cell.is_in_sky()))
+
+    twigs = cells_marked(picture.silhouette(tree, []), '*')
+    for order, pass in session.game.forecast().passes {
+      meets_twig = pass.flight.path.any(cell => twigs.has(cell))
+      if pass.twig is not none { expect meets_twig }
+      if order == 0 and meets_twig { expect pass.twig is not none }
+    }
+  }
 }
