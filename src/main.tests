@@ -34,6 +34,14 @@ test "q only says to type quit in full, and the game goes on" with scenarios {
   })
 }
 
+test "a line's ending, and blank lines before it, make no difference" with scenarios {
+  with_game(() => {
+    played = run_command("--seed 7", input: "next\n")
+    expect played.stdout.contains("== Winter of year 2 of 60 ")
+    expect run_command("--seed 7", input: each("next\r\n", "next", "\n   \nnext\n")) == played
+  })
+}
+
 test "a seed has to be a number" with scenarios {
   with_game(() => { expect run_command("--seed oak").exit_code == 2 })
 }

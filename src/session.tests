@@ -13,6 +13,15 @@ pub fn play(seed: Int, lines: [Str]) -> Played {
   Played { session, answer }
 }
 
+// ---- Short forms ----
+
+test "a command's short form prints just what the whole word does" {
+  (short, word) =
+    each(("u", "undo"), ("l", "look"), ("m", "map"), ("k", "kites"), ("h", "help"), ("?", "help"))
+  expect play(seed: 7, ["next 2", "tie 3 down", short])
+    == play(seed: 7, ["next 2", "tie 3 down", word])
+}
+
 // ---- Moves and undo ----
 
 test "a move, or its undoing, shows the picture and the forecast of the tree as it now is" {
@@ -73,6 +82,14 @@ test "each other refusal has its own words" {
   expect session.answer(line) == [reason]
 }
 
+test "a tie that has no room is refused, and isn't spent" {
+  var session = play(seed: 7, ["cut 2", "n"]).session
+  expect session.answer("t 2 down").has("You tie branch 2, which is now level left.")
+  expect session.answer("t 2 down")
+    == ["That would push the limb into the ground or out of the picture."]
+  expect session.answer("look").last() == "You have 3 cuts and 1 tie left this winter."
+}
+
 test "n with anything after it passes no years, and leaves the winter's moves to undo" {
   var session = play(seed: 7, ["next 30", "snip 14"]).session
   for line in ["n 14", "N 1", "n x"] {
@@ -119,7 +136,7 @@ test "in any winter, a snip that a branch is in the way of names it, and needs n
   expect refused > 20
 }
 
-// ---- Passing years ----
+// ---- Passing years, and the end ----
 
 test "skipping years is the same as passing them one by one, and stops at sixty" {
   expect play(seed: 1, ["next 3"]).session == play(seed: 1, ["next", "next", "next"]).session
@@ -138,6 +155,23 @@ test "the year goes as the forecast said, and `next` plays just that year" {
   expect session.game == game
 }
 
+test "n in the last winter passes its year, and the game ends with the town's verdict" {
+  last_winter = play(seed: 7, ["next 59"]).answer
+  expect last_winter.has("  Summer's 77 sugar goes unused. Cut to wake buds that have room.")
+
+  ended = play(seed: 7, ["next 59", "n"])
+  expect ended.answer[0].starts_with("Year 60: ") and ended.session.is_finished()
+  expect ended.session.closing().last_items(2)
+    == ["Final score: 639 points, with seed 7.", "Children know where to look for a lost kite."]
+}
+
+test "quitting early gives the years and the score so far, with no verdict" {
+  session = play(seed: 7, ["n", "quit"]).session
+  expect session.is_finished()
+  expect session.closing()[1].starts_with("== After 1 year ==")
+  expect session.closing().last() == "Final score: 2 points, with seed 7."
+}
+
 // ---- Looking ----
 
 test "looking changes nothing, and fits the terminal" {
@@ -145,6 +179,13 @@ test "looking changes nothing, and fits the terminal" {
   shown = session.answer(each("buds 1", "ahead", "look", "map", "kites", "help"))
   expect not shown.is_empty() and shown.all(line => line.size < 80)
   expect session == play(seed: 1, ["next 12"]).session
+}
+
+test "the map names a branch that it has no room to number" {
+  shown = play(seed: 7, ["snip 3", "snip 3", "tie 3 up", "snip 2", "map"]).answer
+  beside_heights = shown[..shown.size - 1].map(line => copy line[3..]).join("")
+  expect beside_heights.bytes.filter(mark => mark.is_digit()).sorted() == ['1', '2']
+  expect shown.last() == "No room to number branch 3, so type look to find it in the list."
 }
 
 test "buds and ahead work with no cuts or ties left" {

@@ -72,3 +72,9 @@ test "a kite hangs on until a snip reaches its step" {
   expect play(seed: 7, ["next 12", "snip 11", "snip 11"]).answer
     .has("You snip branch 11, with Ada's paper swallow. Buds wake on 10.")
 }
+
+test "a tie can slide a kite onto the step that a snip takes" {
+  expect play(seed: 17, ["next 2", "snip 4"]).answer.has("You snip branch 4. Buds wake on 4.")
+  expect play(seed: 17, ["next 2", "snip 4", "undo", "tie 4 up", "snip 4"]).answer
+    .has("You snip branch 4, with Jun's violet diamond. Buds wake on 4.")
+}
