@@ -2,11 +2,12 @@
 import ./grid { Cell, Heading, Point, Pull, along, cells_in, is_in_picture, point_of }
 import ./kites { Flight, Kite }
 
+part tree/shape, tree/growth
+
 // The number that the player knows a branch by.
 pub type Number = Int
 
 pub const trunk: Number = 1
-const trunk_foot = Cell { x: 0, y: 1 }
 
 // A branch is a twig, with leaves and bark rough enough to snag a kite, for this many years.
 pub const twig_years = 4
@@ -62,14 +63,6 @@ pub spec fn has_bud(buds: [Bud], joint: Joint) -> Bool {
   any bud in buds { bud.joint == joint }
 }
 
-// Says whether a branch is `root`, or grows from it by way of any number of others.
-pub spec fn grows_from(tree: Tree, number: Number, root: Number) -> Bool {
-  decreases tree.branches.get(number)?.born else 0
-
-  branch = tree.branches.get(number) else return false
-  number == root or (branch.base is some(base) and grows_from(tree, base.branch, root))
-}
-
 // A trunk with two side shoots, and a bud at every joint.
 pub fn Tree.sapling() -> Tree {
   fork = Joint { branch: trunk, step: 3 }
@@ -82,15 +75,6 @@ pub fn Tree.sapling() -> Tree {
   Tree { branches, buds: buds_along(trunk, 3) + buds_along(2, 2) + buds_along(3, 3), age: 1 }
 }
 
-fn buds_along(branch: Number, length: Int) -> List<Bud> {
-  claim every bud in result { not bud.is_awake }
-  claim every joint: Joint {
-    has_bud(result, joint) == (joint.branch == branch and 1 <= joint.step <= length)
-  }
-
-  List.filled_by(length, at => Bud { joint: Joint { branch, step: at + 1 } })
-}
-
 pub fn Tree.age_of(self, branch: Branch) -> Int { @age - branch.born }
 
 pub fn Tree.is_twig(self, branch: Branch) -> Bool {
@@ -98,110 +82,6 @@ pub fn Tree.is_twig(self, branch: Branch) -> Bool {
 }
 
 pub fn Tree.is_supple(self, branch: Branch) -> Bool { @age_of(branch) < supple_years }
-
-// Says whether `low` is on the way from `high` down to the ground. That includes `high` itself.
-pub spec fn is_below(branches: Map<Number, Branch>, low: Joint, high: Joint) -> Bool {
-  claim if result { branches.has(low.branch) }
-  claim if result { low == high or is_lower(branches, low, high) }
-  decreases max(branches.get(high.branch)?.born else 0, 0)
-
-  branch = branches.get(high.branch) else return false
-  if low.branch == high.branch and 1 <= low.step <= high.step { return true }
-  base = branch.base else return false
-  parent = branches.get(base.branch) else return false
-  0 <= parent.born < branch.born and is_below(branches, low, base)
-}
-
-// Says that, of two joints on one way down to the ground, the first is nearer the ground.
-spec fn is_lower(branches: Map<Number, Branch>, low: Joint, high: Joint) -> Bool {
-  if low.branch == high.branch { return low.step < high.step }
-  (branches.get(low.branch)?.born else 0) < (branches.get(high.branch)?.born else 0)
-}
-
-spec fn runs_downward(branches: Map<Number, Branch>, joints: [Joint]) -> Bool {
-  every later in 0..joints.size {
-    every sooner in 0..later { is_lower(branches, joints[later], joints[sooner]) }
-  }
-}
-
-// Returns the joint, and then every joint between it and the ground.
-pub fn Tree.joints_below(self, from: Joint) -> List<Joint> {
-  require @branches.has(from.branch)
-  claim every joint: Joint { result.has(joint) == is_below(@branches, joint, from) }
-  claim runs_downward(@branches, result)
-  claim if from.step >= 1 { result.first() == from }
-
-  var joints = List<Joint>(), top = from
-  loop {
-    invariant every joint: Joint {
-      is_below(@branches, joint, from) == (joints.has(joint) or is_below(@branches, joint, top))
-    }
-
-    invariant if from.step >= 1 { (joints.first() else top) == from }
-    invariant runs_downward(@branches, joints) and @branches.has(top.branch)
-    invariant every joint in joints {
-      @branches[top.branch].born < (@branches.get(joint.branch)?.born else 0)
-    }
-
-    joints.append(joints_down(top))
-    top = @branches[top.branch].base else return joints
-  }
-}
-
-// Returns the joint, and then the ones below it on the same branch.
-fn joints_down(top: Joint) -> List<Joint> {
-  claim every joint: Joint {
-    result.has(joint) == (joint.branch == top.branch and 1 <= joint.step <= top.step)
-  }
-
-  claim every at, joint in result { joint.branch == top.branch and joint.step == top.step - at }
-  claim result.size == max(top.step, 0)
-
-  var joints = List<Joint>(), step = top.step
-  while step >= 1 {
-    invariant every joint: Joint {
-      joints.has(joint) == (joint.branch == top.branch and step < joint.step <= top.step)
-    }
-
-    joints.push(Joint { ..top, step })
-    step -= 1
-  }
-
-  joints
-}
-
-// Where a joint is: so many steps along its branch, from the joint that the branch grows on. The
-// trunk starts just above the grass.
-pub spec fn place_of(branches: Map<Number, Branch>, joint: Joint) -> Point {
-  decreases max(branches.get(joint.branch)?.born else 0, 0)
-
-  ground = Point { x: 0, y: 1 }
-  branch = branches.get(joint.branch) else return ground
-  foot = if branch.base is some(base)
-      and branches.get(base.branch) is some(parent)
-      and 0 <= parent.born < branch.born {
-    place_of(branches, base)
-  } else {
-    ground
-  }
-
-  Point {
-    x: foot.x + joint.step * branch.heading.across,
-    y: foot.y + joint.step * branch.heading.rise,
-  }
-}
-
-// Says whether a point is the branch's cell `at`, counted from its foot.
-pub spec fn is_cell_of(
-  branches: Map<Number, Branch>,
-  number: Number,
-  at: Int,
-  point: Point,
-) -> Bool {
-  branches.get(number) is some(branch)
-    and 0 <= at < cells_in(branch.heading, branch.length)
-    and point == along(place_of(branches, Joint { branch: number, step: 0 }), branch.heading, at)
-}
 
 // Says that two trees have the same branches, apart from what hangs on them.
 pub spec fn has_same_wood(one: Tree, other: Tree) -> Bool {
@@ -222,176 +102,11 @@ pub proof fn kites_move_no_joint(one: Tree, other: Tree, joint: Joint) {
   if one.branches.get(joint.branch)?.base is some(base) { kites_move_no_joint(one, other, base) }
 }
 
-pub fn Tree.cell_at(self, joint: Joint) -> Cell {
-  claim point_of(result) == place_of(@branches, joint)
-
-  var cell = trunk_foot, top = joint
-  loop {
-    invariant cell.x + place_of(@branches, top).x == place_of(@branches, joint).x
-    invariant cell.y + place_of(@branches, top).y == place_of(@branches, joint).y + 1
-
-    branch = @branches[top.branch]
-    cell = cell.moved(branch.heading, top.step)
-    top = branch.base else return cell
-  }
-}
-
-// Returns the cells that a branch fills, from its foot outward.
-pub fn Tree.cells_of(self, number: Number) -> List<Cell> {
-  claim result.size == cells_in(@branches[number].heading, @branches[number].length)
-  claim every at, cell in result { is_cell_of(@branches, number, at, point_of(cell)) }
-
-  branch = @branches[number]
-  grid.line(@cell_at(Joint { branch: number, step: 0 }), branch.heading, branch.length)
-}
-
-// Says whether nothing grows from the branch.
-pub fn Tree.is_end(self, number: Number) -> Bool {
-  not @branches.any((_, branch) => branch.base is some(base) and base.branch == number)
-}
-
 // All of the tree's wood, in steps.
 pub fn Tree.wood(self) -> Int { @branches.values().sum(branch => branch.length) }
 
-pub data Shoot { from: Joint, heading: Heading, length: Int }
-
 pub spec fn total_length(branches: Map<Number, Branch>) -> Int {
   branches.values().sum(branch => branch.length)
-}
-
-// Says that the branches of `before` are just as they were, and that each new one is bare and grows
-// from a bud that `before` had.
-pub spec fn has_only_sprouted(after: Tree, before: Tree) -> Bool {
-  (every number, branch in before.branches { after.branches.get(number) == branch })
-    and every number, branch in after.branches {
-      before.branches.has(number)
-        or (branch.snag is none and branch.base is some(base) and has_bud(before.buds, base))
-    }
-}
-
-// Says that old wood has the buds that it had, less those that the shoots used up, and that new
-// wood has one at each joint. All of them are asleep.
-pub spec fn has_budded(after: Tree, before: Tree, shoots: [Shoot]) -> Bool {
-  (every bud in after.buds { not bud.is_awake }) and every joint: Joint {
-    has_bud(after.buds, joint)
-      == if before.branches.has(joint.branch) {
-        has_bud(before.buds, joint)
-          and (joint.step == 1 or every shoot in shoots { shoot.from != joint })
-      } else {
-        has_joint(after.branches, joint)
-      }
-  }
-}
-
-// Says that the new branches are these shoots, with as much wood as they have.
-pub spec fn has_shoots(after: Tree, before: Tree, shoots: [Shoot]) -> Bool {
-  after.branches.size == before.branches.size + shoots.size
-    and total_length(after.branches)
-      == total_length(before.branches) + shoots.sum(shoot => shoot.length)
-    and every number, branch in after.branches {
-      before.branches.has(number) or any shoot in shoots { is_grown(branch, shoot, after.age) }
-    }
-}
-
-spec fn is_grown(branch: Branch, shoot: Shoot, born: Int) -> Bool {
-  branch.base == shoot.from
-    and branch.heading == shoot.heading
-    and branch.length == shoot.length
-    and branch.born == born
-    and branch.snag is none
-}
-
-// Ends a summer: the shoots grow, the tree ages, and the buds that didn't sprout fall asleep.
-pub fn Tree.grow(edit self, shoots: [Shoot]) {
-  proved require every shoot in shoots { has_bud(@buds, shoot.from) and shoot.length >= 1 }
-  claim @age == old @age + 1
-  claim has_only_sprouted(self, old self)
-  claim has_shoots(self, old self, shoots)
-  claim has_budded(self, old self, shoots)
-
-  @age += 1
-  for edit bud in @buds { bud.is_awake = false }
-  for done, shoot in shoots {
-    invariant has_only_sprouted(self, old self)
-    invariant has_shoots(self, old self, shoots[..done])
-    invariant has_budded(self, old self, shoots[..done])
-    invariant every other in shoots {
-      has_joint(@branches, other.from) and @branches[other.from.branch].born < @age
-    }
-
-    @sprout(shoot)
-  }
-}
-
-fn Tree.sprout(edit self, shoot: Shoot) {
-  proved require has_joint(@branches, shoot.from) and @branches[shoot.from.branch].born < @age
-  proved require shoot.length >= 1
-  claim @age == old @age
-  claim every number, branch in old @branches { @branches.get(number) == branch }
-  claim every number, branch in @branches {
-    (old @branches).has(number) or is_grown(branch, shoot, @age)
-  }
-
-  claim @branches.size == (old @branches).size + 1
-  claim total_length(@branches) == total_length(old @branches) + shoot.length
-  claim every bud in @buds { not bud.is_awake or (old @buds).has(bud) }
-  claim every joint: Joint {
-    has_bud(@buds, joint)
-      == if (old @branches).has(joint.branch) {
-        has_bud(old @buds, joint) and (joint.step == 1 or shoot.from != joint)
-      } else {
-        has_joint(@branches, joint)
-      }
-  }
-
-  // A shoot uses up its bud, but the lowest bud of a branch always leaves a spare. So however old
-  // the wood is, a cut has a bud below it to wake.
-  if shoot.from.step > 1 { @buds.retain(bud => bud.joint != shoot.from) }
-
-  number = @unused_number()
-  @branches[number] = Branch {
-    base: shoot.from,
-    heading: shoot.heading,
-    length: shoot.length,
-    born: @age,
-  }
-
-  @buds.append(buds_along(number, shoot.length))
-}
-
-// Numbers are used again, so that they stay short enough to fit in the picture.
-fn Tree.unused_number(self) -> Number {
-  claim not @branches.has(result)
-
-  var number = trunk + 1
-  while @branches.has(number) { number += 1 }
-  number
-}
-
-fn Tree.is_on_limb(self, number: Number, root: Number) -> Bool {
-  require @branches.has(number)
-  claim result == grows_from(self, number, root)
-
-  var below = number
-  while below != root {
-    invariant @branches.has(below)
-      and grows_from(self, below, root) == grows_from(self, number, root)
-
-    decreases @branches[below].born
-
-    base = @branches[below].base else return false
-    below = base.branch
-  }
-
-  true
-}
-
-// Returns the branch and everything that grows from it.
-pub fn Tree.limb(self, root: Number) -> List<Number> {
-  claim every number: Number { result.has(number) == grows_from(self, number, root) }
-  claim result == @branches.keys().filter(number => grows_from(self, number, root))
-
-  @branches.keys().filter(number => @is_on_limb(number, root))
 }
 
 pub type Refusal =
