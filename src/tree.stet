@@ -2,7 +2,7 @@
 import ./grid { Cell, Heading, Point, Pull, along, cells_in, is_in_picture, point_of }
 import ./kites { Flight, Kite }
 
-part tree/shape, tree/growth
+part tree/shape, tree/growth, tree/cuts, tree/snips, tree/waking
 
 // The number that the player knows a branch by.
 pub type Number = Int
@@ -14,8 +14,6 @@ pub const twig_years = 4
 
 // Wood can be bent by a tie for this many years.
 pub const supple_years = 10
-
-const buds_woken_by_a_cut = 2
 
 // A place on a branch, counted in steps from its foot.
 pub data Joint { branch: Number, step: Int }
@@ -125,244 +123,6 @@ fn Tree.base_of(self, number: Number) -> Joint {
 
   branch = @branches.get(number) else fail Refusal.no_such_branch
   branch.base else fail Refusal.is_trunk
-}
-
-// What came down with a limb.
-pub data Fallen { branches: List<Number>, kites: List<Kite> }
-
-// Says that `fallen` names the limb that started at `root`, and the kites that hung on it.
-pub spec fn is_limb(fallen: Fallen, tree: Tree, root: Number) -> Bool {
-  (every number: Number {
-    fallen.branches.has(number) == grows_from(tree, number, root)
-  }) and fallen.kites == fallen.branches.filter_map(number => tree.branches.get(number)?.snag?.kite)
-}
-
-pub data Cut { fallen: Fallen, woken: List<Joint> }
-
-// Says that the buds on a limb went with it, and that no others came or went.
-pub spec fn keeps_other_buds(after: Tree, before: Tree, root: Number) -> Bool {
-  every joint: Joint {
-    has_bud(after.buds, joint)
-      == (has_bud(before.buds, joint) and not grows_from(before, joint.branch, root))
-  }
-}
-
-// Says that a bud below the wound is awake, and that unless they all were already, it's one of
-// `woken`. Those were asleep below the wound, and no other bud has woken or fallen asleep.
-pub spec fn has_woken(after: Tree, before: Tree, wound: Joint, woken: [Joint]) -> Bool {
-  had_sleeper = any bud in before.buds {
-    not bud.is_awake and is_below(after.branches, bud.joint, wound)
-  }
-
-  (any bud in after.buds { bud.is_awake and is_below(after.branches, bud.joint, wound) })
-    and (if had_sleeper { not woken.is_empty() })
-    and are_nearest_two(after, wound, woken)
-    and (every joint in woken {
-      is_below(after.branches, joint, wound)
-        and before.buds.has(Bud { joint, is_awake: false })
-        and after.buds.has(Bud { joint, is_awake: true })
-    })
-    and every bud in after.buds {
-      if woken.has(bud.joint) { bud.is_awake } else { before.buds.has(bud) }
-    }
-}
-
-// Says that a cut woke at most two buds, and left one asleep below the wound only if it woke two
-// nearer ones.
-spec fn are_nearest_two(after: Tree, wound: Joint, woken: [Joint]) -> Bool {
-  woken.size <= 2 and every bud in after.buds {
-    if not bud.is_awake and is_below(after.branches, bud.joint, wound) {
-      woken.size == 2
-        and is_lower(after.branches, woken[1], woken[0])
-        and is_lower(after.branches, bud.joint, woken[1])
-    }
-  }
-}
-
-pub fn Tree.cut(edit self, number: Number) -> Cut {
-  claim fails == (number == trunk or not (old @branches).has(number))
-  claim if fails { identical(self, old self) } else { is_without_limb(self, old self, number) }
-  claim if succeeds { is_limb(result.fallen, old self, number) }
-
-  claim if succeeds { keeps_other_buds(self, old self, number) }
-  claim if succeeds and (old @branches)[number].base is some(wound) {
-    has_woken(self, old self, wound, result.woken)
-  }
-
-  wound = @base_of(number)
-  fallen = @remove_limb(number)
-  prove every bud in old @buds {
-    if is_below(@branches, bud.joint, wound) { @buds.has(bud) }
-  }
-
-  woken = @wake_below(wound)
-  Cut { fallen, woken }
-}
-
-// The kite that came down with a branch's last step, if any, and the buds that woke.
-pub data Snip { kite: Kite?, woken: List<Joint> }
-
-// Any branch but the trunk can be snipped, if it has a step to spare and none grows from its last.
-pub spec fn can_snip(tree: Tree, number: Number) -> Bool {
-  tree.branches.get(number) is some(branch)
-    and number != trunk
-    and branch.length >= 2
-    and every _, other in tree.branches {
-      other.base != Joint { branch: number, step: branch.length }
-    }
-}
-
-pub spec fn grows_from_last_step(tree: Tree, other: Number, number: Number) -> Bool {
-  tree.branches.get(number) is some(branch)
-    and tree.branches.get(other)?.base == Joint { branch: number, step: branch.length }
-}
-
-// Says that `after` is `before` without one branch's last step, and any bud or kite on that step.
-// The other branches are just as they were, there are no new ones, and no time has passed.
-pub spec fn is_snipped(after: Tree, before: Tree, number: Number) -> Bool {
-  whole = before.branches.get(number) else return false
-  rest = after.branches.get(number) else return false
-  keeps_kite = whole.snag is some(snag) and snag.at < cells_in(whole.heading, whole.length - 1)
-  after.age == before.age
-    and rest == Branch { ..whole, length: rest.length, snag: rest.snag }
-    and rest.length == whole.length - 1
-    and rest.snag == (if keeps_kite { whole.snag } else { none })
-    and (every other: Number {
-      other == number or after.branches.get(other) == before.branches.get(other)
-    })
-    and every joint: Joint {
-      has_bud(after.buds, joint)
-        == (has_bud(before.buds, joint) and joint != Joint { branch: number, step: whole.length })
-    }
-}
-
-// Says that `snip` names the kite that the branch lost, and the buds that woke from its new end
-// down.
-pub spec fn is_outcome(snip: Snip, after: Tree, before: Tree, number: Number) -> Bool {
-  after.branches.get(number) is some(rest)
-    and snip.kite
-      == (if rest.snag is none { before.branches.get(number)?.snag?.kite } else { none })
-    and has_woken(after, before, Joint { branch: number, step: rest.length }, snip.woken)
-}
-
-proof fn snip_moves_no_joint(after: Tree, before: Tree, number: Number, joint: Joint) {
-  require is_snipped(after, before, number)
-  claim place_of(after.branches, joint) == place_of(before.branches, joint)
-  decreases before.branches.get(joint.branch)?.born else 0
-
-  if before.branches.get(joint.branch)?.base is some(base) {
-    snip_moves_no_joint(after, before, number, base)
-  }
-}
-
-// Takes the last step off a branch, unless that would leave another branch floating.
-pub fn Tree.snip(edit self, number: Number) -> Snip {
-  claim succeeds == can_snip(old self, number)
-  claim if fails { identical(self, old self) } else { is_snipped(self, old self, number) }
-  claim if succeeds { is_outcome(result, self, old self, number) }
-  claim if fails :end_bears_branch(other) { grows_from_last_step(old self, other, number) }
-
-  // The tree loses just one step of wood, and none of the rest moves.
-  claim if succeeds { total_length(@branches) == total_length(old @branches) - 1 }
-  claim every joint: Joint { place_of(@branches, joint) == place_of(old @branches, joint) } by {
-    if succeeds { snip_moves_no_joint(self, old self, number, joint) }
-  }
-
-  _ = @base_of(number)
-  end = Joint { branch: number, step: @branches[number].length }
-  if end.step == 1 { fail Refusal.too_short }
-  in_the_way = @branches.keys().first_where(other => @branches[other].base == end)
-  if in_the_way is some(other) { fail Refusal.end_bears_branch(other) }
-
-  @branches[number].length -= 1
-  @buds.retain(bud => bud.joint != end)
-  kite = @drop_kite_past_end(number)
-  wound = Joint { ..end, step: end.step - 1 }
-  prove every bud: Bud {
-    @buds.has(bud) == ((old @buds).has(bud) and bud.joint != end)
-  }
-
-  prove not is_below(@branches, end, wound)
-
-  woken = @wake_below(wound)
-  Snip { kite, woken }
-}
-
-fn Tree.drop_kite_past_end(edit self, number: Number) -> Kite? {
-  snag = try @branches[number].snag
-  if snag.at < @cells_of(number).size { return none }
-  @branches[number].snag = none
-  snag.kite
-}
-
-// The wind takes a limb just as a cut does, but its ragged break wakes no buds.
-pub fn Tree.snap(edit self, number: Number) -> Fallen {
-  require number != trunk
-  claim is_without_limb(self, old self, number) and is_limb(result, old self, number)
-  claim every bud: Bud {
-    @buds.has(bud) == ((old @buds).has(bud) and not grows_from(old self, bud.joint.branch, number))
-  }
-
-  @remove_limb(number)
-}
-
-// Says that `after` is `before` without the limb that starts at `root`. The other branches are just
-// as they were, with their kites, there are no new ones, and no time has passed.
-pub spec fn is_without_limb(after: Tree, before: Tree, root: Number) -> Bool {
-  after.age == before.age and every number: Number {
-    after.branches.get(number)
-      == if grows_from(before, number, root) { none } else { before.branches.get(number) }
-  }
-}
-
-fn Tree.remove_limb(edit self, number: Number) -> Fallen {
-  proved require number != trunk
-  claim keeps_other_buds(self, old self, number)
-  claim is_without_limb(self, old self, number) and is_limb(result, old self, number)
-  claim every bud: Bud {
-    @buds.has(bud) == ((old @buds).has(bud) and not grows_from(old self, bud.joint.branch, number))
-  }
-
-  limb = @limb(number)
-  prove not grows_from(self, trunk, number)
-  prove every other, branch in @branches {
-    if branch.base is some(base) and limb.has(base.branch) { limb.has(other) }
-  } by {
-    unfold grows_from(self, other, number) 1
-  }
-
-  kites = limb.filter_map(other => @branches[other].snag?.kite)
-  @branches.retain((other, _) => not limb.has(other))
-  @buds.retain(bud => not limb.has(bud.joint.branch))
-  prove every other: Number {
-    @branches.get(other) == if limb.has(other) { none } else { (old @branches).get(other) }
-  }
-
-  prove every _, branch in @branches {
-    if branch.base is some(base) {
-      not limb.has(base.branch) and (old @branches).has(base.branch)
-    }
-  }
-
-  Fallen { branches: limb, kites }
-}
-
-// Wakes the nearest sleeping buds between the wound and the ground.
-fn Tree.wake_below(edit self, wound: Joint) -> List<Joint> {
-  require @branches.has(wound.branch)
-  claim identical(@branches, old @branches) and @age == old @age
-  claim every joint: Joint { has_bud(@buds, joint) == has_bud(old @buds, joint) }
-  claim if wound.step >= 1 { has_woken(self, old self, wound, result) }
-
-  sleeping = @joints_below(wound).filter(joint => @buds.has(Bud { joint, is_awake: false }))
-  woken = copy sleeping.first_items(buds_woken_by_a_cut)
-  @buds = @buds.map(bud => Bud { ..bud, is_awake: bud.is_awake or woken.has(bud.joint) })
-
-  // If no other bud is below the wound, the lowest one on its branch is.
-  spec lowest = Joint { ..wound, step: 1 }
-  prove has_bud(@buds, lowest) and if wound.step >= 1 { is_below(@branches, lowest, wound) }
-  prove if woken.size > 0 { @buds.has(Bud { joint: woken[0], is_awake: true }) }
-  woken
 }
 
 // Says that all of a branch is above the ground and inside the picture.
