@@ -1,12 +1,15 @@
 // The hilltop, seen from the side as a grid of characters. The town lies to the west, on the left.
 
+// The picture is all the room that wood and kites have. It starts just above the grass.
 pub const half_width = 36
-pub const sky_height = 22
+pub const picture_height = 22
 
 // The foot of the tree is at x = 0, and the grass is at y = 0.
 pub data Cell { x: Int, y: Int }
 
-pub fn Cell.is_in_sky(self) -> Bool { -half_width <= @x <= half_width and 1 <= @y <= sky_height }
+pub fn Cell.is_in_picture(self) -> Bool {
+  -half_width <= @x <= half_width and 1 <= @y <= picture_height
+}
 
 // The ways that a branch can point, in clockwise order, and how far one step takes it. A character
 // is twice as tall as it's wide, so the flatter headings cover two columns with each step.
@@ -68,7 +71,7 @@ pub spec data Point { x: Int, y: Int }
 pub spec fn point_of(cell: Cell) -> Point { Point { x: cell.x, y: cell.y } }
 
 pub spec fn is_in_picture(point: Point) -> Bool {
-  point.x.abs() <= half_width and 0 < point.y <= sky_height
+  point.x.abs() <= half_width and 0 < point.y <= picture_height
 }
 
 pub spec fn cells_in(heading: Heading, steps: Int) -> Int {

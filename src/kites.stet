@@ -37,8 +37,8 @@ fn ceiling(year: Int) -> Int { min(9 + year / 4, 20) }
 
 pub fn dragon_height(festival_year: Int) -> Int { 11 + festival_year / 6 }
 
-// Crosses the sky from one side to the other. Where the height changes, the path goes around the
-// corner, so that it can't slip diagonally between two cells of a twig.
+// Crosses the picture from one side to the other. Where the height changes, the path goes around
+// the corner, so that it can't slip diagonally between two cells of a twig.
 fn trace_path(is_from_west: Bool, height_at: fn(Int) -> Int) -> List<Cell> {
   var path = List<Cell>(), y = height_at(-half_width)
   for along in -half_width..=half_width {
@@ -50,7 +50,7 @@ fn trace_path(is_from_west: Bool, height_at: fn(Int) -> Int) -> List<Cell> {
     }
   }
 
-  path.filter(cell => cell.is_in_sky())
+  path.filter(cell => cell.is_in_picture())
 }
 
 fn path_for(kind: Kind, year: Int, edit rng: Rng) -> List<Cell> {
@@ -91,11 +91,11 @@ pub fn lost_in(year: Int, edit rng: Rng) -> List<Flight> {
   kinds.map(kind => flight(kind, year, edit rng))
 }
 
-test "every path is in the sky, and moves one cell at a time without cutting a corner" {
+test "every path is in the picture, and moves one cell at a time without cutting a corner" {
   var rng = random.new(each(0..10))
   for year in 1..=60 {
     for lost in lost_in(year, edit rng) {
-      expect lost.path.size > 10 and lost.path.all(cell => cell.is_in_sky())
+      expect lost.path.size > 10 and lost.path.all(cell => cell.is_in_picture())
       for at in 1..lost.path.size {
         (from, to) = (lost.path[at - 1], lost.path[at])
         expect (from.x - to.x).abs() + (from.y - to.y).abs() == 1

@@ -1,18 +1,18 @@
 // Draws the tree's silhouette.
 import ./game { Pass }
-import ./grid { Cell, Heading, half_width, sky_height }
+import ./grid { Cell, Heading, half_width, picture_height }
 import ./tree { Shoot, Tree }
 
 const dots_between_letters = 9
 
-// The sky, and one more column for the second half of a kite that hangs at its right edge.
+// The picture, and one more column for the second half of a kite that hangs at its right edge.
 const canvas_width = 2 * half_width + 2
 
 // The rows run upward from the grass, which is row 0.
 type Canvas { rows: List<List<u8>> }
 
 fn Canvas.new() -> Canvas {
-  Canvas { rows: List.filled(sky_height + 1, List.filled(canvas_width, u8(' '))) }
+  Canvas { rows: List.filled(picture_height + 1, List.filled(canvas_width, u8(' '))) }
 }
 
 // Writes rightward from the cell. All of the text has to fit.
@@ -22,7 +22,7 @@ fn Canvas.write(edit self, from: Cell, text: Str) {
 
 fn Canvas.mark_at(self, cell: Cell) -> u8 { @rows[cell.y][cell.x + half_width] }
 
-// Leaves out the empty sky above the highest mark, and numbers the heights down the left side.
+// Leaves out the empty rows above the highest mark, and numbers the heights down the left side.
 fn Canvas.lines(self) -> List<Text> {
   var lines = List<Text>()
   for height, row in reverse @rows {

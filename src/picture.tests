@@ -126,7 +126,7 @@ test "a number at the right edge of the map keeps all its digits" {
   expect labels(tree).any(((number, _)) => number == 12)
 }
 
-test "the picture and the map reach from the grass to the top corners of the sky" {
+test "the picture and the map reach from the grass to the top corners" {
   var tree = Tree.sapling()
   tree.grow([
     Shoot { from: at(1, 3), heading: :slanting_left, length: 18 },

@@ -33,7 +33,7 @@ pub fn wild_tree(seed: Int, years: Int) -> Tree {
   tree
 }
 
-// A kite that crosses the whole sky from the west, at one height.
+// A kite that crosses the whole picture from the west, at one height.
 pub fn level_flight(kind: Kind, height: Int) -> Flight {
   path = List.filled_by(73, at => Cell { x: at - 36, y: height })
   Flight { kite: Kite { kind, color: :red, owner: "Ada" }, path }

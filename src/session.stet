@@ -60,7 +60,7 @@ table explain_refusal(refusal: Refusal) -> Text {
   :is_trunk                => "The trunk can't be cut or tied."
   :too_stiff               => "That wood is too old to bend."
   :wont_bend               => "That branch won't bend that way."
-  :out_of_sky              => "That would push the limb into the ground or out of the picture."
+  :out_of_picture          => "That would push the limb into the ground or out of the picture."
   :too_short               => "That branch is too short to snip. Cut it instead."
   :end_bears_branch(other) => "Branch {other} grows from its last step. Cut that one first."
 }

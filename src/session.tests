@@ -281,7 +281,7 @@ test "after any moves, undo walks back through the winter, and the allowance sho
   }
 }
 
-test "after any moves, the tree is in the sky, and kites snag where the picture shows twigs" (
+test "after any moves, the tree is in the picture, and kites snag where it shows twigs" (
   seed: Int,
   moves: List<Move>,
 ) {
@@ -290,7 +290,7 @@ test "after any moves, the tree is in the sky, and kites snag where the picture 
     _ = session.answer(move.line())
     if session.is_finished() { return }
     tree = session.game.tree
-    expect tree.branches.all((number, _) => tree.cells_of(number).all(cell => cell.is_in_sky()))
+    expect tree.branches.all((number, _) => tree.cells_of(number).all(cell => cell.is_in_picture()))
 
     twigs = cells_marked(picture.silhouette(tree, []), '*')
     for order, pass in session.game.forecast().passes {

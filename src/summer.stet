@@ -164,7 +164,7 @@ fn room(taken: Set<Cell>, foot: Cell, heading: Heading) -> Int {
 
   for step in 1..=longest_shoot {
     for cell in grid.line(foot.moved(heading, step - 1), heading, 1) {
-      if not cell.is_in_sky() or cell.y < lowest_shoot or taken.has(cell) { return step - 1 }
+      if not cell.is_in_picture() or cell.y < lowest_shoot or taken.has(cell) { return step - 1 }
 
       // Past its first step, a shoot also keeps a gap, so that the silhouette stays readable.
       if step > 1 and [-1, 1].any(side => taken.has(Cell { ..cell, x: cell.x + side })) {

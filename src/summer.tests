@@ -54,7 +54,7 @@ test "for sixty years, shoots come from buds, are paid for and have the sky to t
   }
 
   cells = tree.branches.keys().flat_map(number => tree.cells_of(number))
-  expect cells.all(cell => cell.is_in_sky()) and Set.of(cells).size == cells.size
+  expect cells.all(cell => cell.is_in_picture()) and Set.of(cells).size == cells.size
   expect tree.branches.size > 20
 }
 
@@ -87,7 +87,7 @@ test "a trunk that storms have stripped, with nothing left to cut, sprouts by it
   expect not pass(edit tree, edit rng).shoots.is_empty()
 }
 
-test "a tree takes decades to reach the top of the sky" {
+test "a tree takes decades to reach the top of the picture" {
   tree = wild_tree(each(0..10), 20)
   expect tree.branches.all((number, _) => tree.cells_of(number).all(cell => cell.y <= 15))
 }
@@ -108,7 +108,7 @@ test "on a tree that's cut and tied, each shoot has its own bud, clear air and s
       expect steps_to(tree, shoot.from) + shoot.length <= 9 + game.year / 4
       expect shoot.heading.rise >= 0
       for cell in grid.line(tree.cell_at(shoot.from), shoot.heading, shoot.length) {
-        expect cell.is_in_sky() and cell.y >= 3 and not taken.has(cell)
+        expect cell.is_in_picture() and cell.y >= 3 and not taken.has(cell)
         taken.add(cell)
       }
     }
@@ -170,7 +170,8 @@ fn model_vigor(tree: Tree, bud: Bud, sunlight: Int, held_back: Int) -> Int {
   sunlight - held_back - min(each_year * years + 2 * tree.age, 3 * tree.wood())
 }
 
-// Says whether a shoot of so many steps would be in the sky, off the grass and clear of the rest.
+// Says whether a shoot of so many steps would be in the picture, off the grass and clear of the
+// rest.
 fn model_fits(taken: Set<Cell>, foot: Cell, heading: Heading, steps: Int) -> Bool {
   cells = grid.line(foot, heading, steps)
   past_first_step = cells[cells.size / steps..]

@@ -94,7 +94,7 @@ pub type Refusal =
   | is_trunk
   | too_stiff
   | wont_bend
-  | out_of_sky
+  | out_of_picture
   | too_short
   | end_bears_branch(Number)
 

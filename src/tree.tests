@@ -80,7 +80,7 @@ test "a tie can't push a limb into the ground" {
   var tree = Tree.sapling()
   tree.grow([Shoot { from: at(1, 1), heading: :level_left, length: 2 }])
   before = copy tree
-  expect tree.tie(4, :down) fails :out_of_sky
+  expect tree.tie(4, :down) fails :out_of_picture
   expect tree == before
 }
 
@@ -104,7 +104,7 @@ test "a tie can carry a shoot to the edge of the picture, and no farther" {
   expect fitting.cells_of(4).last() == tip
 
   var too_long = carrying(notches, heading, longest + 1)
-  expect too_long.tie(3, pull) fails :out_of_sky
+  expect too_long.tie(3, pull) fails :out_of_picture
 }
 
 test "a kite hangs where its path first meets a twig" {

@@ -76,7 +76,7 @@ fn obstacles(tree: Tree, bud: Joint) -> List<Text> {
   ways.map(way => {
     cells = grid.line(tree.cell_at(bud), way, 2)
     if cells.any(cell => cell.y < 3) { return "the ground" }
-    if cells.any(cell => not cell.is_in_sky()) { return "the picture's edge" }
+    if cells.any(cell => not cell.is_in_picture()) { return "the picture's edge" }
     if cells.any(cell => wood.has(cell)) { "wood" } else { "a stronger bud" }
   })
 }

@@ -2,15 +2,15 @@
 part of tree
 
 // Says that all of a branch is above the ground and inside the picture.
-pub spec fn is_in_view(branches: Map<Number, Branch>, number: Number) -> Bool {
+pub spec fn is_branch_in_picture(branches: Map<Number, Branch>, number: Number) -> Bool {
   branches.get(number) is some(branch) and every at in 0..cells_in(branch.heading, branch.length) {
     is_in_picture(along(place_of(branches, Joint { branch: number, step: 0 }), branch.heading, at))
   }
 }
 
-pub spec fn is_limb_in_view(tree: Tree, root: Number) -> Bool {
+pub spec fn is_limb_in_picture(tree: Tree, root: Number) -> Bool {
   every number: Number {
-    if grows_from(tree, number, root) { is_in_view(tree.branches, number) }
+    if grows_from(tree, number, root) { is_branch_in_picture(tree.branches, number) }
   }
 }
 
@@ -26,11 +26,11 @@ pub spec fn is_bent(after: Tree, before: Tree, number: Number, heading: Heading)
 }
 
 // Says that `after` is `before` with one branch a notch nearer the pull, and its limb still in
-// view.
+// the picture.
 pub spec fn is_tied(after: Tree, before: Tree, number: Number, pull: Pull) -> Bool {
   before.branches.get(number)?.heading.pulled(pull) is some(heading)
     and is_bent(after, before, number, heading)
-    and is_limb_in_view(after, number)
+    and is_limb_in_picture(after, number)
 }
 
 // Wood that's under ten years old can be tied, if it will bend that way and its limb has room.
@@ -39,7 +39,7 @@ pub spec fn can_tie(tree: Tree, number: Number, pull: Pull) -> Bool {
     and number != trunk
     and tree.age - branch.born < 10
     and branch.heading.pulled(pull) is some(heading)
-    and is_limb_in_view(tree.bent(number, heading), number)
+    and is_limb_in_picture(tree.bent(number, heading), number)
 }
 
 // Bends a branch by one notch. What grows from it is carried along, and keeps its own heading.
@@ -52,7 +52,7 @@ pub fn Tree.tie(edit self, number: Number, pull: Pull) {
 
   heading = @branches[number].heading.pulled(pull) else fail Refusal.wont_bend
   bent = @bent(number, heading)
-  if not bent.is_limb_in_sky(number) { fail Refusal.out_of_sky }
+  if not bent.is_limb_in_picture(number) { fail Refusal.out_of_picture }
   self = bent
 }
 
@@ -65,14 +65,14 @@ fn Tree.bent(self, number: Number, heading: Heading) -> Tree {
   bent
 }
 
-fn Tree.is_limb_in_sky(self, root: Number) -> Bool {
-  claim result == is_limb_in_view(self, root)
+fn Tree.is_limb_in_picture(self, root: Number) -> Bool {
+  claim result == is_limb_in_picture(self, root)
 
-  @limb(root).all(number => @is_in_sky(number))
+  @limb(root).all(number => @is_branch_in_picture(number))
 }
 
-fn Tree.is_in_sky(self, number: Number) -> Bool {
-  claim result == is_in_view(@branches, number)
+fn Tree.is_branch_in_picture(self, number: Number) -> Bool {
+  claim result == is_branch_in_picture(@branches, number)
 
-  @cells_of(number).all(cell => cell.is_in_sky())
+  @cells_of(number).all(cell => cell.is_in_picture())
 }
