@@ -8,8 +8,8 @@ import ./summer { Growth, Prospect, has_grown, has_taken_turns }
 import ./tree {
   Bud, Cut, Joint, Number, Snip, Tree, can_snip, can_tie, catches_before, grows_from_last_step,
   has_bud, has_no_free_twig_at, has_same_wood, has_woken, is_cell_of, is_free_twig, is_limb,
-  is_outcome, is_snipped, is_tied, is_without_limb, keeps_other_buds, kites_move_no_joint, place_of,
-  trunk,
+  is_outcome_of_snip, is_snipped, is_tied, is_without_limb, keeps_other_buds, kites_move_no_joint,
+  place_of, trunk,
 }
 
 pub const last_year = 60
@@ -90,7 +90,7 @@ pub spec fn has_snipped(after: Game, before: Game, number: Number) -> Bool {
 pub fn Game.snip(edit self, number: Number) -> Snip {
   claim succeeds == allows_snip(old self, number)
   claim if fails { identical(self, old self) } else { has_snipped(self, old self, number) }
-  claim if succeeds { is_outcome(result, @tree, old @tree, number) }
+  claim if succeeds { is_outcome_of_snip(result, @tree, old @tree, number) }
   claim if fails :end_bears_branch(other) { grows_from_last_step(old @tree, other, number) }
 
   if @cuts_left == 0 { fail Spent.no_cuts_left }

@@ -89,6 +89,7 @@ pub spec fn total_length(branches: Map<Number, Branch>) -> Int {
   branches.values().sum(branch => branch.length)
 }
 
+// Why the tree won't take a cut, a snip or a tie.
 pub type Refusal =
   | no_such_branch
   | is_trunk
@@ -98,7 +99,7 @@ pub type Refusal =
   | too_short
   | end_bears_branch(Number)
 
-// Returns the joint that a branch grows from, if it's one that the player may work on.
+// Returns the joint that a branch grows from. It refuses the trunk, and a branch that isn't there.
 fn Tree.base_of(self, number: Number) -> Joint {
   claim fails == (number == trunk or not @branches.has(number))
   claim if succeeds { @branches[number].base == result }
@@ -106,3 +107,5 @@ fn Tree.base_of(self, number: Number) -> Joint {
   branch = @branches.get(number) else fail Refusal.no_such_branch
   branch.base else fail Refusal.is_trunk
 }
+
+fn Tree.refuse_if_trunk_or_missing(self, number: Number) { _ = @base_of(number) }

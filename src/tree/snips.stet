@@ -40,7 +40,7 @@ pub spec fn is_snipped(after: Tree, before: Tree, number: Number) -> Bool {
 
 // Says that `snip` names the kite that the branch lost, and the buds that woke from its new end
 // down.
-pub spec fn is_outcome(snip: Snip, after: Tree, before: Tree, number: Number) -> Bool {
+pub spec fn is_outcome_of_snip(snip: Snip, after: Tree, before: Tree, number: Number) -> Bool {
   after.branches.get(number) is some(rest)
     and snip.kite
       == (if rest.snag is none { before.branches.get(number)?.snag?.kite } else { none })
@@ -61,7 +61,7 @@ proof fn snip_moves_no_joint(after: Tree, before: Tree, number: Number, joint: J
 pub fn Tree.snip(edit self, number: Number) -> Snip {
   claim succeeds == can_snip(old self, number)
   claim if fails { identical(self, old self) } else { is_snipped(self, old self, number) }
-  claim if succeeds { is_outcome(result, self, old self, number) }
+  claim if succeeds { is_outcome_of_snip(result, self, old self, number) }
   claim if fails :end_bears_branch(other) { grows_from_last_step(old self, other, number) }
 
   // The tree loses just one step of wood, and none of the rest moves.
@@ -70,7 +70,7 @@ pub fn Tree.snip(edit self, number: Number) -> Snip {
     if succeeds { snip_moves_no_joint(self, old self, number, joint) }
   }
 
-  _ = @base_of(number)
+  @refuse_if_trunk_or_missing(number)
   end = Joint { branch: number, step: @branches[number].length }
   if end.step == 1 { fail Refusal.too_short }
   in_the_way = @branches.keys().first_where(other => @branches[other].base == end)

@@ -47,7 +47,7 @@ pub fn Tree.tie(edit self, number: Number, pull: Pull) {
   claim succeeds == can_tie(old self, number, pull)
   claim if fails { identical(self, old self) } else { is_tied(self, old self, number, pull) }
 
-  _ = @base_of(number)
+  @refuse_if_trunk_or_missing(number)
   if not @is_supple(@branches[number]) { fail Refusal.too_stiff }
 
   heading = @branches[number].heading.pulled(pull) else fail Refusal.wont_bend

@@ -1,7 +1,7 @@
 // The buds that wake below a wound, whether a cut or a snip made it.
 part of tree
 
-const buds_woken_by_a_cut = 2
+const buds_woken_by_a_wound = 2
 
 // Says that a bud below the wound is awake, and that unless they all were already, it's one of
 // `woken`. Those were asleep below the wound, and no other bud has woken or fallen asleep.
@@ -23,8 +23,8 @@ pub spec fn has_woken(after: Tree, before: Tree, wound: Joint, woken: [Joint]) -
     }
 }
 
-// Says that a cut woke at most two buds, and left one asleep below the wound only if it woke two
-// nearer ones.
+// Says that a cut or a snip woke at most two buds, and left one asleep below the wound only if it
+// woke two nearer ones.
 spec fn are_nearest_two(after: Tree, wound: Joint, woken: [Joint]) -> Bool {
   woken.size <= 2 and every bud in after.buds {
     if not bud.is_awake and is_below(after.branches, bud.joint, wound) {
@@ -43,7 +43,7 @@ fn Tree.wake_below(edit self, wound: Joint) -> List<Joint> {
   claim if wound.step >= 1 { has_woken(self, old self, wound, result) }
 
   sleeping = @joints_below(wound).filter(joint => @buds.has(Bud { joint, is_awake: false }))
-  woken = copy sleeping.first_items(buds_woken_by_a_cut)
+  woken = copy sleeping.first_items(buds_woken_by_a_wound)
   @buds = @buds.map(bud => Bud { ..bud, is_awake: bud.is_awake or woken.has(bud.joint) })
 
   // If no other bud is below the wound, the lowest one on its branch is.
