@@ -314,19 +314,17 @@ pub fn Game.hanging_points(self) -> Int {
   @tree.kites().sum(kite => kite.kind.points)
 }
 
-// Returns the year as it would go if the player did nothing more.
-pub fn Game.forecast(self) -> Year {
-  claim has_caught(result.in_spring, @tree, result.passes)
-  claim has_taken_turns(result.in_spring, result.growth)
-
-  var future = copy self
-  future.pass_year()
+// What would come if the player did nothing more.
+pub data Forecast {
+  year: Year,
+  next_winter: Game?,  // The last year has no winter after it.
 }
 
-// Returns the game as next winter would find it if the player did nothing more. The last year has
-// no winter after it.
-pub fn Game.next_winter(self) -> Game? {
+pub fn Game.forecast(self) -> Forecast {
+  claim has_caught(result.year.in_spring, @tree, result.year.passes)
+  claim has_taken_turns(result.year.in_spring, result.year.growth)
+
   var future = copy self
-  _ = future.pass_year()
-  if future.is_over() { none } else { some(future) }
+  year = future.pass_year()
+  Forecast { year, next_winter: if future.is_over() { none } else { some(future) } }
 }

@@ -165,13 +165,13 @@ test "each kind of kite is drawn whole where it hangs, in any column" {
 
 test "two kites that take the same path each keep a letter" {
   game = Game(3)
-  drawn = silhouette(game.tree, game.forecast().passes).join("\n")
+  drawn = silhouette(game.tree, game.forecast().year.passes).join("\n")
   expect drawn.contains(each("a", "b", "c"))
 }
 
 test "every kite in the forecast has its letter in the picture, and only on its own path" {
   for game in winters(each(0..8), with_snips: each(false, true)) {
-    coming = game.forecast()
+    coming = game.forecast().year
     rows = silhouette(game.tree, coming.passes, coming.growth.shoots)
     for order, pass in coming.passes {
       name = "abcd"[order]

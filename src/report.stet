@@ -1,5 +1,5 @@
 // Puts the game into words.
-import ./game { Catch, Game, Pass, Year, last_year }
+import ./game { Forecast, Game, Pass, Year, last_year }
 import ./grid { Heading }
 import ./kites { Kind, Kite }
 import ./picture
@@ -137,7 +137,7 @@ fn sugar_note(growth: Growth, shown: [Fate]) -> List<Text> {
 // Lists a branch's buds from foot to tip, with what this summer will do with each.
 pub fn buds(game: Game, number: Number) -> List<Text> {
   if not game.tree.branches.has(number) { fail Refusal.no_such_branch }
-  coming = game.forecast()
+  coming = game.forecast().year
   on_branch = game.tree.buds.filter(bud => bud.joint.branch == number)
   var lines = List<Text>(), fates = List<Fate>()
   for bud in on_branch.sorted_by(bud => bud.joint.step) {
@@ -189,8 +189,8 @@ fn next_spring_forecast(passes: [Pass]) -> Text {
   "Next spring would catch {caught.size} of {passes.size} kites ({points(worth)})."
 }
 
-fn forecast(game: Game) -> List<Text> {
-  coming = game.forecast()
+fn forecast_lines(forecast: Forecast) -> List<Text> {
+  coming = forecast.year
   var lines: List<Text> = ["If you do nothing more:"]
   for at, pass in coming.passes {
     kite = pass.flight.kite
@@ -209,8 +209,8 @@ fn forecast(game: Game) -> List<Text> {
     )
   }
 
-  if game.next_winter() is some(later) {
-    lines.push("  {next_spring_forecast(later.forecast().passes)}")
+  if forecast.next_winter is some(later) {
+    lines.push("  {next_spring_forecast(later.forecast().year.passes)}")
   }
 
   lines
@@ -228,34 +228,36 @@ fn allowance(game: Game) -> Text {
 
 fn banner(title: Str) -> Text { "== {title} ".pad_end(page_width, '=') }
 
-fn winter_picture(game: Game) -> List<Text> {
-  coming = game.forecast()
-  picture.silhouette(game.tree, coming.passes, coming.growth.shoots)
+fn winter_picture(tree: Tree, coming: Year) -> List<Text> {
+  picture.silhouette(tree, coming.passes, coming.growth.shoots)
 }
 
 pub fn winter(game: Game) -> List<Text> {
+  forecast = game.forecast()
   ["", banner("Winter of year {game.year} of {last_year} == {points(game.score())}")]
-    + winter_picture(game)
+    + winter_picture(game.tree, forecast.year)
     + branch_list(game.tree)
     + collection_summary(game)
     + [festival_notice(game.year)]
-    + forecast(game)
+    + forecast_lines(forecast)
     + [allowance(game)]
 }
 
 // Shows next winter as it would be, and then reminds the player that it hasn't come.
 pub fn ahead(game: Game) -> List<Text> {
-  later = game.next_winter() else return ["There is no winter after this one."]
+  later = game.forecast().next_winter else return ["There is no winter after this one."]
+  forecast = later.forecast()
   [banner("Next winter, if you do nothing more")]
-    + winter_picture(later)
+    + winter_picture(later.tree, forecast.year)
     + branch_list(later.tree)
-    + forecast(later)
+    + forecast_lines(forecast)
     + ["It is still the winter of year {game.year}."]
 }
 
 // Shows what a move has changed, without the rest of the winter's page.
 pub fn after_move(news: [Text], game: Game) -> List<Text> {
-  winter_picture(game) + news + forecast(game) + [allowance(game)]
+  forecast = game.forecast()
+  winter_picture(game.tree, forecast.year) + news + forecast_lines(forecast) + [allowance(game)]
 }
 
 pub fn year(past: Year) -> List<Text> {

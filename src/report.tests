@@ -61,7 +61,7 @@ test "the forecast names the twig that each kite then hangs on, and every branch
   with_snips = each(false, true)
   for seed in 0..8 {
     for game in winters(seed, with_snips) {
-      lines = forecast(game)[1..]
+      lines = forecast_lines(game.forecast())[1..]
       var later = copy game
       past = later.pass_year()
       for at, pass in past.passes {
@@ -109,7 +109,7 @@ test "the forecast lists just the awake buds that grow nothing, by branch and th
         _ = game.cut(number) catch _ {}
       }
 
-      shoots = game.forecast().growth.shoots
+      shoots = game.forecast().year.growth.shoots
       var expected = List<Text>()
       for number in game.tree.branches.keys().sorted() {
         for step in 1..=4 {
@@ -123,7 +123,7 @@ test "the forecast lists just the awake buds that grow nothing, by branch and th
         }
       }
 
-      lines = forecast(game)
+      lines = forecast_lines(game.forecast())
       expect lines.filter(line => line.contains("stays shut")) == expected
       expect lines.all(line => line.size < 80)
       most = max(most, expected.size)
@@ -148,7 +148,7 @@ test "wherever buds' lines blame sugar, one more gives a need that the summer's 
       "One bud opens for each 28 sugar: another would need {need}, and there's {growth.sugar}."
 
     listings = game.tree.branches.keys().last_items(3).map(number => buds(game, number))
-    for lines in listings + [forecast(game)] {
+    for lines in listings + [forecast_lines(game.forecast())] {
       blames_sugar = lines.any(line => line.contains("Bud ") and line.contains("sugar"))
       expect lines.count(line => line.contains("One bud opens")) == if blames_sugar { 1 } else { 0 }
       if not blames_sugar { continue }
@@ -166,7 +166,7 @@ test "wherever buds' lines blame sugar, one more gives a need that the summer's 
 
 test "next spring's catch is what a second idle year adds to the collection, and to the score" {
   for game in winters(each(0..4), with_snips: each(false, true)) {
-    lines = forecast(game)
+    lines = forecast_lines(game.forecast())
     expect unwrapped(lines).count("Next spring") == if game.year < 60 { 1 } else { 0 }
     if game.year == 60 { continue }
 
@@ -261,13 +261,13 @@ fn shows(page: [Text], part: [Text]) -> Bool {
 test "each winter shows the silhouette, every numbered branch, the collection and the forecast" {
   for game in winters(each(0..2), with_snips: each(false, true)) {
     page = winter(game)
-    coming = game.forecast()
+    coming = game.forecast().year
     expect shows(page, picture.silhouette(game.tree, coming.passes, coming.growth.shoots))
     expect game.tree.branches.all((number, _) => {
       shows(page, [branch_entry(game.tree, number).trim_end()])
     })
 
-    expect shows(page, collection_summary(game)) and shows(page, forecast(game))
+    expect shows(page, collection_summary(game)) and shows(page, forecast_lines(game.forecast()))
     expect page.has(festival_notice(game.year)) and page.has(allowance(game))
 
     last_page = ending(game)

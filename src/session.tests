@@ -148,7 +148,7 @@ test "skipping years is the same as passing them one by one, and stops at sixty"
 test "the year goes as the forecast said, and `next` plays just that year" {
   var session = play(seed: 1, ["tie 3 down", "next {each(1..30)}", each("", "cut 2")]).session
   var game = copy session.game
-  promised = game.forecast()
+  promised = game.forecast().year
   expect game.pass_year() == promised
 
   _ = session.answer("next")
@@ -293,7 +293,7 @@ test "after any moves, the tree is in the picture, and kites snag where it shows
     expect tree.branches.all((number, _) => tree.cells_of(number).all(cell => cell.is_in_picture()))
 
     twigs = cells_marked(picture.silhouette(tree, []), '*')
-    for order, pass in session.game.forecast().passes {
+    for order, pass in session.game.forecast().year.passes {
       meets_twig = pass.flight.path.any(cell => twigs.has(cell))
       if pass.twig is not none { expect meets_twig }
       if order == 0 and meets_twig { expect pass.twig is not none }

@@ -236,7 +236,7 @@ test "in any year of a game, each bud's fate is what a slow model gives" {
   with_snips = each(false, true)
   for seed in 0..6 {
     for game in winters(seed, with_snips) {
-      coming = game.forecast()
+      coming = game.forecast().year
       fates = model_fates(coming.in_spring, coming.growth.shoots)
       for bud in game.tree.buds { expect coming.prospect(bud).fate == fates[bud.joint] }
       seen.append(fates.values())

@@ -83,7 +83,7 @@ fn obstacles(tree: Tree, bud: Joint) -> List<Text> {
 
 // Returns the words that help needs for a winter's shut buds, each with the reason that it's under.
 fn advice_needed(game: Game) -> List<(Text, Text)> {
-  coming = game.forecast()
+  coming = game.forecast().year
   game.tree.buds.flat_map(bud => match coming.prospect(bud).fate {
     :held_back(twig) => [("held back", way_to_loosen(game.tree, twig))]
     :too_deeply_asleep => [("too deeply asleep", way_to_wake(game.tree, bud.joint))]
