@@ -6,6 +6,8 @@ import ./picture
 import ./summer { Fate, Growth, has_taken_turns, sugar_per_bud }
 import ./tree { Cut, Fallen, Joint, Number, Refusal, Snip, Tree }
 
+part report/forecast, report/buds
+
 const page_width = 78
 const branches_per_line = 3
 
@@ -111,109 +113,6 @@ fn heading_words(heading: Heading) -> Text { heading.name.replace("_", " ") }
 
 pub fn tie(number: Number, tree: Tree) -> List<Text> {
   ["You tie branch {number}, which is now {heading_words(tree.branches[number].heading)}."]
-}
-
-fn fate_words(fate: Fate) -> Text {
-  match fate {
-    :grows(shoot) => "grows {shoot.length} steps, {heading_words(shoot.heading)}"
-    :too_far => "too far from the roots"
-    :too_deeply_asleep => "too deeply asleep"
-    :too_shaded => "too shaded"
-    :held_back(twig) => "held back by {twig}"
-    :too_little_sugar => "too little sugar"
-    :hemmed_in => "hemmed in"
-  }
-}
-
-// Gives the figures behind "too little sugar", if any of the buds that were shown has that reason.
-fn sugar_note(growth: Growth, shown: [Fate]) -> List<Text> {
-  if not shown.has(:too_little_sugar) { return [] }
-  need = (growth.shoots.size + 1) * sugar_per_bud
-  [
-    "One bud opens for each {sugar_per_bud} sugar: another would need {need}, and there's {growth.sugar}.",
-  ]
-}
-
-// Lists a branch's buds from foot to tip, with what this summer will do with each.
-pub fn buds(game: Game, number: Number) -> List<Text> {
-  if not game.tree.branches.has(number) { fail Refusal.no_such_branch }
-  coming = game.forecast().year
-  on_branch = game.tree.buds.filter(bud => bud.joint.branch == number)
-  var lines = List<Text>(), fates = List<Fate>()
-  for bud in on_branch.sorted_by(bud => bud.joint.step) {
-    prospect = coming.prospect(bud)
-    awake = if bud.is_awake { ", awake" } else { "" }
-    facts = "height {game.tree.cell_at(bud.joint).y}, light {prospect.sunlight}{awake}"
-    lines.push("Bud {bud.joint.step} ({facts}): {fate_words(prospect.fate)}.")
-    fates.push(prospect.fate)
-  }
-
-  lines + sugar_note(coming.growth, fates)
-}
-
-// When nothing will grow, this says what the player could do about it.
-fn growth_forecast(growth: Growth) -> Text {
-  start = "Summer's {growth.sugar} sugar"
-  if not growth.shoots.is_empty() {
-    var branches = growth.shoots.map(shoot => shoot.from.branch).sorted()
-    branches.dedup()
-    count = growth.shoots.size.with_noun("shoot", "shoots")
-    "{start} grows {count} (+), on {listed(branches.map(number => "{number}"))}."
-  } else if growth.sugar < sugar_per_bud {
-    "{start} is too little for a shoot. Cut shade or old wood."
-  } else {
-    "{start} goes unused. Cut to wake buds that have room."
-  }
-}
-
-fn shut_bud_forecasts(coming: Year) -> List<Text> {
-  proved require has_taken_turns(coming.in_spring, coming.growth)
-
-  awake = coming.in_spring.buds.filter(bud => bud.is_awake)
-  var lines = List<Text>(), fates = List<Fate>()
-  for bud in awake.sorted_by(bud => (bud.joint.branch, bud.joint.step)) {
-    fate = coming.prospect(bud).fate
-    if fate is :grows(_) { continue }
-    lines.push(
-      "Bud {bud.joint.step} on branch {bud.joint.branch} is awake, but stays shut: {fate_words(fate)}."
-    )
-    fates.push(fate)
-  }
-
-  lines + sugar_note(coming.growth, fates)
-}
-
-fn next_spring_forecast(passes: [Pass]) -> Text {
-  caught = passes.filter(pass => pass.twig is not none)
-  worth = caught.sum(pass => pass.flight.kite.kind.points)
-  "Next spring would catch {caught.size} of {passes.size} kites ({points(worth)})."
-}
-
-fn forecast_lines(forecast: Forecast) -> List<Text> {
-  coming = forecast.year
-  var lines: List<Text> = ["If you do nothing more:"]
-  for at, pass in coming.passes {
-    kite = pass.flight.kite
-    fate = if pass.twig is some(twig) { "snags on twig {twig}" } else { "gets away" }
-    lines.push("  {picture.letter(at)}: {kite.title()} ({points(kite.kind.points)}) {fate}.")
-  }
-
-  lines.push("  {growth_forecast(coming.growth)}")
-  for line in shut_bud_forecasts(coming) { lines.push("  {line}") }
-  if coming.breaks.is_empty() { lines.push("  Autumn's {coming.wind.name} does no harm.") }
-  for broken in coming.breaks {
-    kite_count = broken.fallen.kites.size.with_noun("kite", "kites")
-    branch_count = broken.fallen.branches.size.with_noun("branch", "branches")
-    lines.push(
-      "  Autumn's {coming.wind.name} SNAPS branch {broken.branch}, taking {branch_count} and {kite_count}."
-    )
-  }
-
-  if forecast.next_winter is some(later) {
-    lines.push("  {next_spring_forecast(later.forecast().year.passes)}")
-  }
-
-  lines
 }
 
 fn festival_notice(year: Int) -> Text {

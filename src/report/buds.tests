@@ -1,6 +1,7 @@
 // What `buds` and the forecast say of each bud.
-import ../samples { section }
+import ../samples { at, section, winters }
 import ../session { Session, play }
+import ../tree { Bud }
 
 test "buds gives each bud's height, light and fate, and follows the winter's moves" {
   expect play(seed: 7, ["buds 2"]).answer == [
@@ -80,4 +81,70 @@ test "the sugar that another bud would need counts the shoots on other branches"
   expect short.count(line => line.ends_with("): too little sugar.")) == 2
   expect short.last() == "One bud opens for each 28 sugar: another would need 84, and there's 66."
   expect session.answer("buds 5").map(line => copy line[..5]) == ["Bud 1", "Bud 2", "Bud 3"]
+}
+
+test "the forecast lists just the awake buds that grow nothing, by branch and then bud" {
+  var reasons = Set<Text>(), most = 0
+  with_snips = each(false, true)
+  for seed in 0..4 {
+    for winter in winters(seed, with_snips) {
+      // Cutting the newest branches, which have the reused numbers, wakes buds out of order.
+      var game = copy winter
+      for number in game.tree.branches.keys().last_items(3) {
+        _ = game.cut(number) catch _ {}
+      }
+
+      shoots = game.forecast().year.growth.shoots
+      var expected = List<Text>()
+      for number in game.tree.branches.keys().sorted() {
+        for step in 1..=4 {
+          joint = at(number, step)
+          if not game.tree.buds.has(Bud { joint, is_awake: true }) { continue }
+          if shoots.any(shoot => shoot.from == joint) { continue }
+          entry = buds(game, number).first_where(line => line.starts_with("Bud {step} ("))
+          reason = entry?.cut_text(", awake): ").1 else panic("buds doesn't show it as awake")
+          expected.push("  Bud {step} on branch {number} is awake, but stays shut: {reason}")
+          reasons.add(reason)
+        }
+      }
+
+      lines = forecast_lines(game.forecast())
+      expect lines.filter(line => line.contains("stays shut")) == expected
+      expect lines.all(line => line.size < 80)
+      most = max(most, expected.size)
+    }
+  }
+
+  expect most >= 4
+
+  // A woken bud always stirs. Sap reaches one that a cut woke, as it did the branch above it.
+  var possible: List<Text> = ["hemmed in.", "too little sugar."]
+  if with_snips { possible.push("too far from the roots.") }
+  expect reasons.keys().sorted() == possible.sorted()
+}
+
+test "wherever buds' lines blame sugar, one more gives a need that the summer's sugar falls short of" {
+  var needs = Set<Int>()
+  for game in winters(each(0..4), with_snips: each(false, true)) {
+    var later = copy game
+    growth = later.pass_year().growth
+    need = 28 * (growth.shoots.size + 1)
+    on_sugar =
+      "One bud opens for each 28 sugar: another would need {need}, and there's {growth.sugar}."
+
+    listings = game.tree.branches.keys().last_items(3).map(number => buds(game, number))
+    for lines in listings + [forecast_lines(game.forecast())] {
+      blames_sugar = lines.any(line => line.contains("Bud ") and line.contains("sugar"))
+      expect lines.count(line => line.contains("One bud opens")) == if blames_sugar { 1 } else { 0 }
+      if not blames_sugar { continue }
+
+      last = lines.find_last_where(line => line.contains("Bud ")) else panic("no line is on a bud")
+      indent = lines[last].cut_text("Bud ").0
+      expect lines[last + 1] == "{indent}{on_sugar}" and lines[last + 1].size < 80
+      expect need - 28 <= growth.sugar < need
+      needs.add(need)
+    }
+  }
+
+  expect needs.size >= 2
 }
