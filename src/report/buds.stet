@@ -13,9 +13,20 @@ fn fate_words(fate: Fate) -> Text {
   }
 }
 
+data BudEntry { bud: tree.Bud, prospect: summer.Prospect }
+
+// Returns the chosen buds, by branch and then from foot to tip, with what comes of each.
+fn bud_entries(coming: Year, is_chosen: fn(tree.Bud) -> Bool) -> List<BudEntry> {
+  proved require has_taken_turns(coming.in_spring, coming.growth)
+
+  coming.in_spring.buds.filter(is_chosen)
+    .sorted_by(bud => (bud.joint.branch, bud.joint.step))
+    .map(bud => BudEntry { bud, prospect: coming.prospect(bud) })
+}
+
 // Gives the figures behind "too little sugar", if any of the buds that were shown has that reason.
-fn sugar_note(growth: Growth, shown: [Fate]) -> List<Text> {
-  if not shown.has(:too_little_sugar) { return [] }
+fn sugar_note(growth: Growth, shown: [BudEntry]) -> List<Text> {
+  if not shown.any(entry => entry.prospect.fate is :too_little_sugar) { return [] }
   need = (growth.shoots.size + 1) * sugar_per_bud
   [
     "One bud opens for each {sugar_per_bud} sugar: another would need {need}, and there's {growth.sugar}.",
@@ -26,32 +37,26 @@ fn sugar_note(growth: Growth, shown: [Fate]) -> List<Text> {
 pub fn buds(game: Game, number: Number) -> List<Text> {
   if not game.tree.branches.has(number) { fail Refusal.no_such_branch }
   coming = game.forecast().year
-  on_branch = game.tree.buds.filter(bud => bud.joint.branch == number)
-  var lines = List<Text>(), fates = List<Fate>()
-  for bud in on_branch.sorted_by(bud => bud.joint.step) {
-    prospect = coming.prospect(bud)
+  shown = bud_entries(coming, bud => bud.joint.branch == number)
+  lines = shown.map((BudEntry { bud, prospect }) => {
     awake = if bud.is_awake { ", awake" } else { "" }
     facts = "height {game.tree.cell_at(bud.joint).y}, light {prospect.sunlight}{awake}"
-    lines.push("Bud {bud.joint.step} ({facts}): {fate_words(prospect.fate)}.")
-    fates.push(prospect.fate)
-  }
+    "Bud {bud.joint.step} ({facts}): {fate_words(prospect.fate)}."
+  })
 
-  lines + sugar_note(coming.growth, fates)
+  lines + sugar_note(coming.growth, shown)
 }
 
-fn shut_bud_forecasts(coming: Year) -> List<Text> {
+// Lists the buds that are awake, but won't grow.
+fn shut_bud_forecast(coming: Year) -> List<Text> {
   proved require has_taken_turns(coming.in_spring, coming.growth)
 
-  awake = coming.in_spring.buds.filter(bud => bud.is_awake)
-  var lines = List<Text>(), fates = List<Fate>()
-  for bud in awake.sorted_by(bud => (bud.joint.branch, bud.joint.step)) {
-    fate = coming.prospect(bud).fate
-    if fate is :grows(_) { continue }
-    lines.push(
-      "Bud {bud.joint.step} on branch {bud.joint.branch} is awake, but stays shut: {fate_words(fate)}."
-    )
-    fates.push(fate)
-  }
+  awake = bud_entries(coming, bud => bud.is_awake)
+  shown = awake.filter(entry => entry.prospect.fate is not :grows(_))
+  lines = shown.map((BudEntry { bud, prospect }) => {
+    reason = fate_words(prospect.fate)
+    "Bud {bud.joint.step} on branch {bud.joint.branch} is awake, but stays shut: {reason}."
+  })
 
-  lines + sugar_note(coming.growth, fates)
+  lines + sugar_note(coming.growth, shown)
 }

@@ -2,27 +2,20 @@
 part of report
 
 fn forecast_lines(forecast: Forecast) -> List<Text> {
-  coming = forecast.year
-  var lines: List<Text> = ["If you do nothing more:"]
-  for at, pass in coming.passes {
+  seasons = spring_forecast(forecast.year.passes)
+    + [growth_forecast(forecast.year.growth)]
+    + shut_bud_forecast(forecast.year)
+    + autumn_forecast(forecast.year)
+    + next_spring_forecast(forecast.next_winter)
+  ["If you do nothing more:"] + seasons.map(line => "  {line}")
+}
+
+fn spring_forecast(passes: [Pass]) -> List<Text> {
+  var lines = List<Text>()
+  for at, pass in passes {
     kite = pass.flight.kite
-    fate = if pass.twig is some(twig) { "snags on twig {twig}" } else { "gets away" }
-    lines.push("  {picture.letter(at)}: {kite.title()} ({points(kite.kind.points)}) {fate}.")
-  }
-
-  lines.push("  {growth_forecast(coming.growth)}")
-  for line in shut_bud_forecasts(coming) { lines.push("  {line}") }
-  if coming.breaks.is_empty() { lines.push("  Autumn's {coming.wind.name} does no harm.") }
-  for broken in coming.breaks {
-    kite_count = broken.fallen.kites.size.with_noun("kite", "kites")
-    branch_count = broken.fallen.branches.size.with_noun("branch", "branches")
-    lines.push(
-      "  Autumn's {coming.wind.name} SNAPS branch {broken.branch}, taking {branch_count} and {kite_count}."
-    )
-  }
-
-  if forecast.next_winter is some(later) {
-    lines.push("  {next_spring_forecast(later.forecast().year.passes)}")
+    outcome = if pass.twig is some(twig) { "snags on twig {twig}" } else { "gets away" }
+    lines.push("{picture.letter(at)}: {kite.title()} ({points(kite.kind.points)}) {outcome}.")
   }
 
   lines
@@ -43,8 +36,20 @@ fn growth_forecast(growth: Growth) -> Text {
   }
 }
 
-fn next_spring_forecast(passes: [Pass]) -> Text {
+fn autumn_forecast(coming: Year) -> List<Text> {
+  start = "Autumn's {coming.wind.name}"
+  if coming.breaks.is_empty() { return ["{start} does no harm."] }
+  coming.breaks.map(broken => {
+    kite_count = broken.fallen.kites.size.with_noun("kite", "kites")
+    branch_count = broken.fallen.branches.size.with_noun("branch", "branches")
+    "{start} SNAPS branch {broken.branch}, taking {branch_count} and {kite_count}."
+  })
+}
+
+fn next_spring_forecast(next_winter: Game?) -> List<Text> {
+  later = next_winter else return []
+  passes = later.forecast().year.passes
   caught = passes.filter(pass => pass.twig is not none)
   worth = caught.sum(pass => pass.flight.kite.kind.points)
-  "Next spring would catch {caught.size} of {passes.size} kites ({points(worth)})."
+  ["Next spring would catch {caught.size} of {passes.size} kites ({points(worth)})."]
 }
