@@ -103,9 +103,12 @@ fn Session.obey(edit self, command: Command) -> List<Text> {
   }
 
   match command {
-    :cut(number) => @cut(number)
-    :snip(number) => @snip(number)
-    :tie(number, pull) => @tie(number, pull)
+    :cut(number) => @make_move((edit game) => report.cut(number, game.cut(number)))
+    :snip(number) => @make_move((edit game) => report.snip(number, game.snip(number)))
+    :tie(number, pull) => @make_move((edit game) => {
+      game.tie(number, pull)
+      report.tie(number, game.tree)
+    })
     :undo => @undo()
     :next(years) => @pass(years)
     :buds(number) => report.buds(@game, number)
@@ -121,25 +124,15 @@ fn Session.obey(edit self, command: Command) -> List<Text> {
   }
 }
 
-fn Session.cut(edit self, number: Number) -> List<Text> {
+// Makes a move that undo can take back. `move` changes the game, and returns the words for it.
+fn Session.make_move(
+  edit self,
+  move: fn(edit Game) -> List<Text> fails Refusal | Spent,
+) -> List<Text> {
   before = copy @game
-  done = @game.cut(number)
+  news = move(edit @game)
   @earlier.push(before)
-  report.after_move(report.cut(number, done), @game)
-}
-
-fn Session.snip(edit self, number: Number) -> List<Text> {
-  before = copy @game
-  done = @game.snip(number)
-  @earlier.push(before)
-  report.after_move(report.snip(number, done), @game)
-}
-
-fn Session.tie(edit self, number: Number, pull: Pull) -> List<Text> {
-  before = copy @game
-  @game.tie(number, pull)
-  @earlier.push(before)
-  report.after_move(report.tie(number, @game.tree), @game)
+  report.after_move(news, @game)
 }
 
 fn Session.undo(edit self) -> List<Text> {
