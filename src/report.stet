@@ -1,12 +1,12 @@
 // Puts the game into words.
-import ./game { Forecast, Game, Pass, Year, last_year }
+import ./game { Forecast, Game, Pass, Spent, Year, last_year }
 import ./grid { Heading }
 import ./kites { Kind, Kite }
 import ./picture
 import ./summer { Fate, Growth, has_taken_turns, sugar_per_bud }
 import ./tree { Cut, Fallen, Joint, Number, Refusal, Snip, Tree }
 
-part report/forecast, report/buds
+part report/moves, report/forecast, report/buds
 
 const page_width = 78
 const branches_per_line = 3
@@ -90,30 +90,7 @@ fn limb_words(number: Number, fallen: Fallen) -> Text {
   if extras.is_empty() { "branch {number}" } else { "branch {number}, with {listed(extras)}" }
 }
 
-fn waking_words(woken: [Joint]) -> Text {
-  var places = woken.map(joint => "{joint.branch}")
-  places.dedup()
-  match woken.size {
-    0 => "The buds below it are already awake."
-    1 => "A bud wakes on {listed(places)}."
-    else => "Buds wake on {listed(places)}."
-  }
-}
-
-pub fn cut(number: Number, done: Cut) -> List<Text> {
-  wrapped("You cut {limb_words(number, done.fallen)}. {waking_words(done.woken)}")
-}
-
-pub fn snip(number: Number, done: Snip) -> List<Text> {
-  fallen = if done.kite is some(kite) { ", with {kite.title()}" } else { "" }
-  wrapped("You snip branch {number}{fallen}. {waking_words(done.woken)}")
-}
-
 fn heading_words(heading: Heading) -> Text { heading.name.replace("_", " ") }
-
-pub fn tie(number: Number, tree: Tree) -> List<Text> {
-  ["You tie branch {number}, which is now {heading_words(tree.branches[number].heading)}."]
-}
 
 fn festival_notice(year: Int) -> Text {
   festival = year.round_up(kites.years_between_festivals)
@@ -151,12 +128,6 @@ pub fn ahead(game: Game) -> List<Text> {
     + branch_list(later.tree)
     + forecast_lines(forecast)
     + ["It is still the winter of year {game.year}."]
-}
-
-// Shows what a move has changed, without the rest of the winter's page.
-pub fn after_move(news: [Text], game: Game) -> List<Text> {
-  forecast = game.forecast()
-  winter_picture(game.tree, forecast.year) + news + forecast_lines(forecast) + [allowance(game)]
 }
 
 pub fn year(past: Year) -> List<Text> {

@@ -9,15 +9,6 @@ test "the list gives each branch's number, parent, age, height and kite, down th
   ]
 }
 
-test "a cut says what fell and where the buds woke" {
-  var tree = young_tree()
-  _ = tree.fly(level_flight(:box, 9))
-  expect cut(4, tree.cut(4))
-    == ["You cut branch 4, with 1 more branch and Ada's red box. Buds wake on 3 and 1."]
-  expect cut(5, tree.cut(5)) == ["You cut branch 5. Buds wake on 1."]
-  expect cut(2, tree.cut(2)) == ["You cut branch 2. The buds below it are already awake."]
-}
-
 test "a long sentence breaks between words" {
   expect wrapped("kite ".repeat(17)) == ["kite ".repeat(15).trim_end(), "  kite kite"]
 }

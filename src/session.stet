@@ -48,21 +48,10 @@ pub fn Session.answer(edit self, line: Str) -> List<Text> {
   command = commands.parse(line) catch mistake { return [mistake.advice] }
   @obey(command else return []) catch e {
     match e {
-      Refusal(refusal) => [explain_refusal(refusal)]
-      Spent(:no_cuts_left) => ["You have no cuts left this winter."]
-      Spent(:no_ties_left) => ["You have no ties left this winter."]
+      Refusal(refusal) => [report.refusal_words(refusal)]
+      Spent(spent) => [report.spent_words(spent)]
     }
   }
-}
-
-table explain_refusal(refusal: Refusal) -> Text {
-  :no_such_branch          => "There's no branch with that number. Type map to see them."
-  :is_trunk                => "The trunk can't be cut or tied."
-  :too_stiff               => "That wood is too old to bend."
-  :wont_bend               => "That branch won't bend that way."
-  :out_of_picture          => "That would push the limb into the ground or out of the picture."
-  :too_short               => "That branch is too short to snip. Cut it instead."
-  :end_bears_branch(other) => "Branch {other} grows from its last step. Cut that one first."
 }
 
 fn Session.obey(edit self, command: Command) -> List<Text> {
@@ -136,8 +125,8 @@ fn Session.make_move(
 }
 
 fn Session.undo(edit self) -> List<Text> {
-  @game = @earlier.pop() else return ["There's nothing to undo this winter."]
-  report.after_move(["You think better of it."], @game)
+  @game = @earlier.pop() else return report.nothing_to_undo()
+  report.after_move(report.undo(), @game)
 }
 
 fn Session.pass(edit self, years: Years) -> List<Text> {

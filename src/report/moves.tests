@@ -1,8 +1,15 @@
-// Snips, as the player is told of them.
-import ../game { Game }
-import ../report
-import ../samples { section }
+// Cuts and snips, as the player is told of them. Refusals are in session.tests.
+import ../samples { level_flight, section, young_tree }
 import ../session { Session, play }
+
+test "a cut says what fell and where the buds woke" {
+  var tree = young_tree()
+  _ = tree.fly(level_flight(:box, 9))
+  expect cut(4, tree.cut(4))
+    == ["You cut branch 4, with 1 more branch and Ada's red box. Buds wake on 3 and 1."]
+  expect cut(5, tree.cut(5)) == ["You cut branch 5. Buds wake on 1."]
+  expect cut(2, tree.cut(2)) == ["You cut branch 2. The buds below it are already awake."]
+}
 
 test "a snip shortens a twig, uses a cut, and wakes the twig's own buds" {
   answer = play(seed: 7, ["snip 3"]).answer
@@ -21,7 +28,7 @@ test "the bud at a snipped twig's end is a growing tip, and undo takes the snip 
   var session = Session(7)
   expect session.answer("s 2").has("You snip branch 2. Buds wake on 2 and 1.")
   expect session.answer("buds 1").has("Bud 2 (height 3, light 53): held back by 2.")
-  expect session.answer("undo") == report.after_move(["You think better of it."], Game(7))
+  expect session.answer("undo") == after_move(["You think better of it."], Game(7))
   expect session == Session(7)
 }
 
