@@ -1,12 +1,13 @@
-// Puts the game into words.
-import ./game { Forecast, Game, Pass, Spent, Year, last_year }
+// Puts the game into words. This file has the winter's page, the year's story and the ending, and
+// its parts in report/ have the rest.
+import ./game { Forecast, Game, Pass, Spent, Year, cuts_each_winter, last_year, ties_each_winter }
 import ./grid { Heading }
 import ./kites { Kind, Kite }
 import ./picture
-import ./summer { Fate, Growth, has_taken_turns, sugar_per_bud }
-import ./tree { Cut, Fallen, Joint, Number, Refusal, Snip, Tree }
+import ./summer { Fate, Growth, Prospect, has_taken_turns, sugar_per_bud }
+import ./tree { Bud, Cut, Fallen, Joint, Number, Refusal, Snip, Tree, supple_years, twig_years }
 
-part report/moves, report/forecast, report/buds
+part report/moves, report/forecast, report/buds, report/help
 
 const page_width = 78
 const branches_per_line = 3

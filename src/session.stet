@@ -1,14 +1,10 @@
-// Answers each line that the player types. It uses no ports.
+// Obeys each line that the player types, and leaves the wording to report. It uses no ports.
 import ./commands { Command, Years }
-import ./game {
-  Game, Spent, allows_cut, allows_snip, allows_tie, cuts_each_winter, has_cut, has_snipped,
-  has_tied, ties_each_winter,
-}
+import ./game { Game, Spent, allows_cut, allows_snip, allows_tie, has_cut, has_snipped, has_tied }
 import ./grid { Pull }
-import ./kites { Kind }
 import ./picture
 import ./report
-import ./tree { Number, Refusal, grows_from_last_step, supple_years, twig_years }
+import ./tree { Number, Refusal, grows_from_last_step }
 
 pub type Session {
   game: Game,
@@ -23,16 +19,7 @@ pub fn Session.new(seed: Int) -> Session { Session { game: Game(seed) } }
 pub fn Session.is_finished(self) -> Bool { @has_quit or @game.is_over() }
 
 pub fn Session.opening(self) -> List<Text> {
-  introduction = """
-    THE KITE CATCHING TREE (seed {@game.seed})
-
-    You have planted a tree on the windy hill where the town loses its kites, and
-    you have sixty years to shape it. Only twigs (*) catch kites, and twigs soon
-    age. But every cut wakes buds farther down, and those make new twigs.
-
-    Try "tie 3 down", "cut 2" and "undo", then "next". Type "help" for the rules.
-    """
-  lines_of(introduction) + report.winter(@game)
+  report.introduction(@game.seed) + report.winter(@game)
 }
 
 pub fn Session.closing(self) -> List<Text> { report.ending(@game) }
@@ -105,7 +92,7 @@ fn Session.obey(edit self, command: Command) -> List<Text> {
     :look => report.winter(@game)
     :map => picture.map(@game.tree)
     :kites => report.collection(@game)
-    :help => help()
+    :help => report.help()
     :quit => {
       @has_quit = true
       []
@@ -142,54 +129,4 @@ fn Session.pass(edit self, years: Years) -> List<Text> {
   }
 
   lines + report.winter(@game)
-}
-
-fn lines_of(text: Str) -> List<Text> { text.lines().map(line => copy line) }
-
-fn help() -> List<Text> {
-  page = """
-    Commands (their first letters will do, but type "next N" and "quit" in full):
-      cut N      remove branch N and all that's on it ({cuts_each_winter} cuts each winter)
-      snip N     take the last step off branch N, with any bud or kite on it, if no
-                 branch grows from that step (uses a cut, and wakes buds like one)
-      tie N WAY  bend branch N a notch left, right, up or down ({ties_each_winter} ties each winter)
-      undo       take back this winter's last cut, snip or tie
-      next [N]   let one year pass, or N of them
-      buds N     list branch N's buds, and what each will do this summer (free)
-      ahead      show next winter as it will be if you do nothing more (free)
-      map        draw the tree with its branches' numbers
-      look       show this winter's page again
-      kites      list the collection
-      quit       end the game, which isn't saved
-
-    Spring: Kites fly along the dotted paths, and snag on the first free twig (*).
-      Wood is a twig for {twig_years} years, and holds one kite. It can be tied for {supple_years} years.
-      Where free twigs share a cell, the oldest catches, or the lowest number
-      among those of one age. Each still holds its own kite.
-    Summer: Leaves make sugar, and the buds in the best light spend it on shoots.
-      A growing tip holds back the buds below it, and less so if it's tied down.
-      Old buds sleep until a cut or a snip wakes them. Kites shade the leaves.
-      This summer's shoots are drawn as +. They catch nothing this spring.
-      A bud that stays shut gives one of these reasons. Here's what you can do:
-        too far from the roots  Wake lower buds, or wait for the roots to spread.
-        too deeply asleep       Wake it, with a cut or a snip just above it. A
-                                bud at a bare end can't be woken, but snipping it
-                                off wakes those below. Cut a branch of one step
-                                instead. The trunk can't be snipped.
-        too shaded              Cut or tie aside what shades it, or wake it.
-        held back by 7          Wake the bud, or cut twig 7, or tie it down if it
-                                can go lower. An upright twig is tied left or
-                                right instead.
-        too little sugar        Cut shade, old wood or stronger buds, or wake it.
-        hemmed in               A shoot would run into wood, the ground, the
-                                picture's edge, or room that a stronger bud has
-                                claimed. Cut or tie aside that wood or bud, or tie
-                                this bud's branch toward open air.
-    Autumn: The wind pulls on the kites, and snaps a limb that holds too many.
-    Score: A kite scores when it's caught, and again at each festival, every tenth
-      year, if it's still hanging.
-    """
-  lines_of(page) + Kind.all.map(kind => {
-    "  {kind.glyph} {kind.name.pad_end(8)} {"{kind.points}".pad_start(2)} points, {kind.habit}"
-  })
 }

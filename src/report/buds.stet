@@ -1,4 +1,4 @@
-// Says what the summer will do with each bud, for both `buds` and the forecast.
+// Says what the summer will do with each bud, for `buds`, the forecast and `help`.
 part of report
 
 fn fate_words(fate: Fate) -> Text {
@@ -13,10 +13,28 @@ fn fate_words(fate: Fate) -> Text {
   }
 }
 
-data BudEntry { bud: tree.Bud, prospect: summer.Prospect }
+// What `help` says to do about each of those reasons.
+const shut_bud_advice = """
+  too far from the roots  Wake lower buds, or wait for the roots to spread.
+  too deeply asleep       Wake it, with a cut or a snip just above it. A
+                          bud at a bare end can't be woken, but snipping it
+                          off wakes those below. Cut a branch of one step
+                          instead. The trunk can't be snipped.
+  too shaded              Cut or tie aside what shades it, or wake it.
+  held back by 7          Wake the bud, or cut twig 7, or tie it down if it
+                          can go lower. An upright twig is tied left or
+                          right instead.
+  too little sugar        Cut shade, old wood or stronger buds, or wake it.
+  hemmed in               A shoot would run into wood, the ground, the
+                          picture's edge, or room that a stronger bud has
+                          claimed. Cut or tie aside that wood or bud, or tie
+                          this bud's branch toward open air.
+  """
+
+data BudEntry { bud: Bud, prospect: Prospect }
 
 // Returns the chosen buds, by branch and then from foot to tip, with what comes of each.
-fn bud_entries(coming: Year, is_chosen: fn(tree.Bud) -> Bool) -> List<BudEntry> {
+fn bud_entries(coming: Year, is_chosen: fn(Bud) -> Bool) -> List<BudEntry> {
   proved require has_taken_turns(coming.in_spring, coming.growth)
 
   coming.in_spring.buds.filter(is_chosen)

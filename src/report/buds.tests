@@ -1,7 +1,6 @@
 // What `buds` and the forecast say of each bud.
 import ../samples { at, section, winters }
 import ../session { Session, play }
-import ../tree { Bud }
 
 test "buds gives each bud's height, light and fate, and follows the winter's moves" {
   expect play(seed: 7, ["buds 2"]).answer == [

@@ -1,10 +1,5 @@
-import ../game { Game }
-import ../grid { Heading }
 import ../samples { section, unwrapped, winters }
 import ../session { play }
-import ../tree { Joint, Number, Tree }
-
-fn help() -> List<Text> { play(seed: 1, ["help"]).answer }
 
 test "help explains short forms, snip, buds, ahead, the plus, shared cells and each reason" {
   topic = each(
