@@ -99,12 +99,27 @@ fn hardest_holder(tree: Tree, joint: Joint) -> Number? {
   holds(tree).filter(hold => hold.joint == joint).min_by(hold => (-hold.strength, hold.twig))?.twig
 }
 
+// What a sleeping bud loses in vigor: for each year that it has slept, at a tip or elsewhere, and
+// for each year of the tree's age.
+const tip_slumber_per_year = 3
+const side_slumber_per_year = 6
+const slumber_per_tree_year = 2
+
+// The most that it can lose, for each step of the tree's wood.
+const deepest_slumber_per_step = 3
+
 // A tree with little wood left stirs even its oldest buds, so that a storm can't end the game.
-fn deepest_slumber(tree: Tree) -> Int { 3 * tree.wood() }
+fn deepest_slumber(tree: Tree) -> Int { deepest_slumber_per_step * tree.wood() }
+
+// The roots lift sap this many steps at first, and one step farther every few years.
+const first_reach = 9
+const years_per_step_of_reach = 4
 
 // Returns how many more steps the roots could lift sap past a joint. They reach farther as they
 // spread, which is what makes a tall tree take decades.
-fn reach_past(tree: Tree, joint: Joint) -> Int { 9 + tree.age / 4 - tree.joints_below(joint).size }
+fn reach_past(tree: Tree, joint: Joint) -> Int {
+  first_reach + tree.age / years_per_step_of_reach - tree.joints_below(joint).size
+}
 
 // How hard a bud pulls on the sugar. One whose vigor isn't above zero stays shut.
 fn vigor(tree: Tree, bud: Bud, sunlight: Int, held_back: Int) -> Int {
@@ -113,8 +128,13 @@ fn vigor(tree: Tree, bud: Bud, sunlight: Int, held_back: Int) -> Int {
   // Buds sleep more deeply the longer they've slept and the older the tree is, so a tree that's
   // never cut slows to a stop.
   years_asleep = tree.age_of(tree.branches[bud.joint.branch])
-  slumber = if is_tip(tree, bud.joint) { 3 * years_asleep } else { 6 * years_asleep }
-  sunlight - held_back - min(slumber + 2 * tree.age, deepest_slumber(tree))
+  per_year = if is_tip(tree, bud.joint) { tip_slumber_per_year } else { side_slumber_per_year }
+  slumber = per_year * years_asleep + slumber_per_tree_year * tree.age
+  sunlight - held_back - min(slumber, deepest_slumber(tree))
+}
+
+fn stirs(tree: Tree, bud: Bud, sunlight: Int, held_back: Int) -> Bool {
+  vigor(tree, bud, sunlight, held_back) > 0
 }
 
 spec fn sunlight_on(tree: Tree, bud: Bud) -> Int { Canopy(tree).light_at(tree.cell_at(bud.joint)) }
@@ -176,6 +196,14 @@ fn room(taken: Set<Cell>, foot: Cell, heading: Heading) -> Int {
   longest_shoot
 }
 
+const widest_turn = 2  // in notches from the branch's own heading
+
+// A heading's appeal is the light that it leads to, adjusted by these.
+const appeal_per_step_of_room = 10
+const appeal_of_rising = 10
+const appeal_lost_per_notch = 5
+const random_appeal_range = 50
+
 // A shoot leaves its branch at a small angle, toward open air and light. It never points down.
 fn choose_heading(
   parent: Heading,
@@ -185,15 +213,15 @@ fn choose_heading(
   edit rng: Rng,
 ) -> Heading? {
   var best: Heading? = none, best_appeal = 0
-  for notches in -2..=2 {
+  for notches in -widest_turn..=widest_turn {
     heading = parent.turned(notches) else continue
     steps = room(taken, foot, heading)
     if heading.rise < 0 or steps < shortest_shoot { continue }
     appeal = canopy.light_at(foot.moved(heading, shortest_shoot))
-      + 10 * steps
-      + 10 * heading.rise
-      - 5 * notches.abs()
-      + rng.below(50)
+      + appeal_per_step_of_room * steps
+      + appeal_of_rising * heading.rise
+      - appeal_lost_per_notch * notches.abs()
+      + rng.below(random_appeal_range)
     if best is none or appeal > best_appeal {
       best = heading
       best_appeal = appeal
@@ -241,7 +269,7 @@ fn open_buds(tree: Tree, wanted: Size, edit rng: Rng) -> Turns {
   var taken = Set.of(tree.branches.keys().flat_map(number => tree.cells_of(number)))
   var openings = List<Opening>(), hemmed_in = List<Joint>()
   queue = contenders(tree, canopy)
-  for turn, bud in queue {
+  for turn, contender in queue {
     invariant every earlier in queue[..turn] {
       reach_past(tree, earlier.joint) < 2 or had_turn(openings, hemmed_in, earlier.joint)
     }
@@ -252,18 +280,18 @@ fn open_buds(tree: Tree, wanted: Size, edit rng: Rng) -> Turns {
     }
 
     if openings.size == wanted { break }
-    reach = reach_past(tree, bud.joint)
+    reach = reach_past(tree, contender.joint)
     if reach < shortest_shoot { continue }
-    foot = tree.cell_at(bud.joint)
-    parent = tree.branches[bud.joint.branch].heading
+    foot = tree.cell_at(contender.joint)
+    parent = tree.branches[contender.joint.branch].heading
     heading = choose_heading(parent, foot, taken, canopy, edit rng) else {
-      hemmed_in.push(bud.joint)
+      hemmed_in.push(contender.joint)
       continue
     }
 
     steps = min(room(taken, foot, heading), reach)
     taken.extend(grid.line(foot, heading, steps))
-    openings.push(Opening { joint: bud.joint, heading, vigor: bud.vigor, room: steps })
+    openings.push(Opening { joint: contender.joint, heading, vigor: contender.vigor, room: steps })
   }
 
   Turns { openings, hemmed_in }
@@ -410,9 +438,11 @@ fn fate_of(tree: Tree, growth: Growth, bud: Bud, sunlight: Int) -> Fate {
   }
 
   if reach_past(tree, bud.joint) < shortest_shoot { return :too_far }
-  if vigor(tree, bud, light.full_light, 0) <= 0 { return :too_deeply_asleep }
-  if vigor(tree, bud, sunlight, 0) <= 0 { return :too_shaded }
-  if vigor(tree, bud, sunlight, suppression(tree).get(bud.joint) else 0) <= 0 {
+  if not stirs(tree, bud, light.full_light, held_back: 0) { return :too_deeply_asleep }
+  if not stirs(tree, bud, sunlight, held_back: 0) { return :too_shaded }
+
+  held_back = suppression(tree).get(bud.joint) else 0
+  if not stirs(tree, bud, sunlight, held_back) {
     return :held_back(hardest_holder(tree, bud.joint) else panic("only a tip holds a bud back"))
   }
 
