@@ -1,5 +1,5 @@
 // Sixty years on the hill: what each winter allows, how a year passes, and the score.
-import random
+import random { Rng }
 import ./grid { Cell, Pull, point_of }
 import ./kites { Flight, Kite }
 import ./light
@@ -118,13 +118,17 @@ pub fn Game.tie(edit self, number: Number, pull: Pull) {
   @ties_left -= 1
 }
 
+// Each year has two of the seed's streams of random numbers, an even one and an odd one. The
+// weather has its own, so that nothing the player does can change it.
+fn weather_rng(year: Int, seed: Int) -> Rng { random.stream(seed, 2 * year) }
+fn summer_rng(year: Int, seed: Int) -> Rng { random.stream(seed, 2 * year + 1) }
+
 data Weather { flights: List<Flight>, wind: Wind }
 
-// The weather has its own random numbers, so that nothing the player does can change it.
 fn weather_in(year: Int, seed: Int) -> Weather {
   claim if year % 10 == 0 { result.wind == :breeze }
 
-  var rng = random.stream(seed, 2 * year)
+  var rng = weather_rng(year, seed)
   flights = kites.lost_in(year, edit rng)
   Weather {
     flights,
@@ -297,7 +301,7 @@ pub fn Game.pass_year(edit self) -> Year {
   festival_points = if kites.is_festival(number) { some(@hanging_points()) } else { none }
   @festival_points += festival_points else 0
 
-  var rng = random.stream(@seed, 2 * number + 1)
+  var rng = summer_rng(number, @seed)
   growth = summer.pass(edit @tree, edit rng)
   breaks = storm.blow(edit @tree, weather.wind)
 
