@@ -2,6 +2,8 @@
 part of report
 
 fn forecast_lines(forecast: Forecast) -> List<Text> {
+  proved require has_taken_turns(forecast.year.in_spring, forecast.year.growth)
+
   seasons = spring_forecast(forecast.year.passes)
     + [growth_forecast(forecast.year.growth)]
     + shut_bud_forecast(forecast.year)
