@@ -16,8 +16,9 @@ pub fn introduction(seed: Int) -> List<Text> {
   lines_of(page)
 }
 
+const indented_advice = shut_bud_advice.lines().map(line => "    {line}").join("\n")
+
 pub fn help() -> List<Text> {
-  advice = shut_bud_advice.lines().map(line => "    {line}").join("\n")
   page = """
     Commands (their first letters will do, but type "next N" and "quit" in full):
       cut N      remove branch N and all that's on it ({cuts_each_winter} cuts each winter)
@@ -42,7 +43,7 @@ pub fn help() -> List<Text> {
       Old buds sleep until a cut or a snip wakes them. Kites shade the leaves.
       This summer's shoots are drawn as +. They catch nothing this spring.
       A bud that stays shut gives one of these reasons. Here's what you can do:
-    {advice}
+    {indented_advice}
     Autumn: The wind pulls on the kites, and snaps a limb that holds too many.
     Score: A kite scores when it's caught, and again at each festival, every tenth
       year, if it's still hanging.
