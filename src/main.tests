@@ -45,3 +45,22 @@ test "a line's ending, and blank lines before it, make no difference" with scena
 test "a seed has to be a number" with scenarios {
   with_game(() => { expect run_command("--seed oak").exit_code == 2 })
 }
+
+const readme: [u8] = embed "../README.md"
+
+test "the README's example runs as it's shown" with scenarios {
+  page = readme.utf8_lossy()
+  example = page.split_text("```\n").list()[1].lines()
+  arguments = example[0].trim_prefix("$ tmp/main ")
+  typed = example.filter_map(line => line.strip_prefix("> ")).join("\n")
+  shown = example[1..].filter(line => not line.starts_with("> ")).join("\n")
+  with_game(() => {
+    var rest = run_command(arguments, input: typed).stdout
+    for excerpt in shown.split_text("...\n") {
+      start = rest.find_bytes(excerpt) else panic("the game doesn't print {excerpt}")
+      rest = copy rest[start + excerpt.size..]
+    }
+
+    expect rest == "\n"
+  })
+}
