@@ -150,9 +150,9 @@ where the proofs stop.
   `too little sugar`, the summer opens one bud for each 28 sugar, and none is weaker than this one.
 
 ## What the proofs take as given
-The proofs rely on the tables of headings, of kites' points and drag, and of the winds' force. They're
-about calls that return, so it isn't proved that the game can't crash or hang. Indexes and arithmetic
-are checked as it runs.
+The proofs rely on the picture's size, and on the tables of headings, of kites' points and drag, and of
+the winds' force. They're about calls that return, so it isn't proved that the game can't crash or
+hang. Indexes and arithmetic are checked as it runs.
 
 ## What's only tested
 The proofs stop at the game's state, and leave out some of the work that feeds it. `stet test --scripts`
